@@ -1,0 +1,69 @@
+// A transcript, split into words.
+import unicode
+import ./words { Span }
+
+pub data Word { span: Span, key: Text }
+
+pub type Talk {
+  // What a typist would type to copy the talk. Each stretch of whitespace is one character, which
+  // is a line break after a paragraph and a space elsewhere. The text ends in one.
+  pub readonly chars: List<Char>,
+  pub readonly words: List<Word>,
+  // The key of each word, and of each part of one, such as the "ray" of "x-ray".
+  vocabulary: Set<Text>,
+}
+  claim @words.size > 0
+  claim every word in @words { words.is_whole_word(@chars, word.span.start, word.span.end) }
+  claim every word in @words { @vocabulary.has(word.key) }
+
+// Returns none if the transcript has no words.
+pub fn Talk.parse(transcript: Str) -> Talk? {
+  chars = tidied(transcript).char_list()
+  spoken = words.spans(chars)
+    .map(span => Word { span, key: words.key(chars[span.start..span.end]) })
+    .filter(word => not word.key.is_empty())
+  if spoken.is_empty() { return none }
+
+  var vocabulary = parts_of_words(chars)
+  vocabulary.extend(spoken.map(word => word.key))
+  Talk { chars, words: spoken, vocabulary }
+}
+
+pub fn Talk.has_word(self, key: Str) -> Bool {
+  claim if any word in @words { word.key == key } { result }
+
+  @vocabulary.has(key)
+}
+
+pub fn Talk.text(self, span: Span) -> Text { Text.from_chars(@chars[span.start..span.end]) }
+
+// The punctuation and whitespace between this word and the next.
+pub fn Talk.gap_after(self, index: Size) -> [Char] {
+  next_start = if @words.get(index + 1) is some(next) { next.span.start } else { @chars.size }
+  @chars[@words[index].span.end..next_start]
+}
+
+fn parts_of_words(chars: [Char]) -> Set<Text> {
+  var parts = Set<Text>()
+  for part in chars.split_where(char => not words.is_alphanumeric(char)) {
+    parts.add(words.fold(part))
+  }
+
+  parts
+}
+
+fn tidied(transcript: Str) -> Text {
+  // A byte-order mark or a soft hyphen can't be seen or typed. Two hyphens are a typewriter's dash,
+  // which would otherwise join the words on either side.
+  visible = transcript.replace("\u{feff}", "").replace("\u{ad}", "").replace("--", "—")
+  var text = ""
+  for line in unicode.nfc(visible).lines() {
+    pieces = unicode.split_where(line, char => is_blank(char)).filter(piece => not piece.is_empty())
+    for piece in pieces { text.add("{piece} ") }
+    if pieces.is_empty() and text.pop() is not none { text.push('\n') }
+  }
+
+  text
+}
+
+fn is_blank(char: Char) -> Bool { char.is_space() or unicode.category(char) is :control }

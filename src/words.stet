@@ -1,0 +1,74 @@
+// What a word is. The talk, the editor and the proposals all use this one definition.
+import unicode
+
+// The characters from `start` up to `end`.
+pub data Span { start: Size, end: Size } where start < end
+
+pub fn is_alphanumeric(char: Char) -> Bool {
+  unicode.is_letter(char)
+    or unicode.is_digit(char)
+    or unicode.category(char) is :nonspacing_mark | :spacing_mark
+}
+
+// These hold a word together, so that "don't" and "x-ray" are each one word.
+pub fn is_joiner(char: Char) -> Bool { char is '\'' | '’' | '-' | '_' }
+
+pub fn is_word_char(char: Char) -> Bool {
+  claim if char is '\'' | '-' { result }
+
+  is_joiner(char) or is_alphanumeric(char)
+}
+
+// No word goes on past either end of the span.
+pub spec fn stands_alone(chars: [Char], start: Int, end: Int) -> Bool {
+  0 <= start <= end <= chars.size
+    and (start == 0 or not is_word_char(chars[start - 1]))
+    and (end == chars.size or not is_word_char(chars[end]))
+}
+
+pub spec fn is_whole_word(chars: [Char], start: Int, end: Int) -> Bool {
+  stands_alone(chars, start, end) and every at in start..end { is_word_char(chars[at]) }
+}
+
+// Returns where the word at the end of `chars` starts, which is their size if they don't end in
+// one.
+pub fn last_word_start(chars: [Char]) -> Size {
+  claim is_whole_word(chars, result, chars.size)
+
+  var start = chars.size
+  while start > 0 and is_word_char(chars[start - 1]) {
+    invariant start <= chars.size and every at in start..chars.size { is_word_char(chars[at]) }
+
+    start -= 1
+  }
+
+  start
+}
+
+// Returns each run of word characters, in order.
+pub fn spans(chars: [Char]) -> List<Span> {
+  claim every span in result { is_whole_word(chars, span.start, span.end) }
+
+  var found = List<Span>()
+  for at, char in chars {
+    invariant every span in found { is_whole_word(chars, span.start, span.end) }
+
+    end = at + 1
+    if is_word_char(char) and (end == chars.size or not is_word_char(chars[end])) {
+      found.push(Span { start: last_word_start(chars[..end]), end })
+    }
+  }
+
+  found
+}
+
+// Gives capital and small letters one form, and curly and straight apostrophes too.
+pub fn fold_char(char: Char) -> Char {
+  if char == '’' { '\'' } else { unicode.fold_char(char) }
+}
+
+pub fn fold(chars: [Char]) -> Text { Text.from_chars(chars.map(char => fold_char(char))) }
+
+// What a word is compared by when it's scored, so that "Dont" is as good as "don't". It's empty for
+// a lone dash or quote.
+pub fn key(word: [Char]) -> Text { fold(word.filter(char => not is_joiner(char))) }
