@@ -1,20 +1,20 @@
-fn parsed(transcript: Str) -> Talk { Talk.parse(transcript) else panic("it has no words") }
+import ./helpers { talk_of }
 
 test "whitespace is tidied, and a blank line ends a paragraph" {
-  talk = parsed("\u{feff}\n  One\ttwo,\r\nthree.\n \n\nFour\x1b five")
+  talk = talk_of("\u{feff}\n  One\ttwo,\r\nthree.\n \n\nFour\x1b five")
   expect Text.from_chars(talk.chars) == "One two, three.\nFour five "
   expect talk.words.map(word => talk.text(word.span)) == ["One", "two", "three", "Four", "five"]
   expect Text.from_chars(talk.gap_after(2)) == ".\n" and talk.gap_after(4) == [' ']
 }
 
 test "a dash isn't a word, and doesn't join two" {
-  expect parsed("yes--no - maybe").words.map(word => word.key) == ["yes", "no", "maybe"]
+  expect talk_of("yes--no - maybe").words.map(word => word.key) == ["yes", "no", "maybe"]
 }
 
 test "a transcript needs a word" { expect Talk.parse(each("", " \n", "... - ?")) is none }
 
 test "the talk has its words in any case, and their parts" {
-  talk = parsed("We'll X-ray the 'Cat' in the cafe\u{301}.")
+  talk = talk_of("We'll X-ray the 'Cat' in the cafe\u{301}.")
   expect talk.has_word(each("well", "we", "ll", "xray", "ray", "cat", "café"))
   expect not talk.has_word("ca")
 }

@@ -1,0 +1,66 @@
+// When each word of a talk is spoken. A speaker says a few words quickly, and then takes a breath.
+import ./talk { Talk }
+
+// Words a minute, on average over the talk, pauses included.
+pub type Speed = Int where it >= 1
+
+// One for each of the talk's words. Words that are said in one breath have the same `burst`.
+pub data Cue { key: Text, at: Duration, burst: Size }
+
+// Time is counted in beats, each as long as it takes to say a letter.
+table Pause | beats: Int {
+  breath    | 6
+  clause    | 9
+  sentence  | 16
+  paragraph | 26
+}
+
+const max_burst_words = 8
+
+// Without punctuation to go by, a speaker with this many words behind her breathes before a word
+// that starts a new thought.
+const min_burst_words = 4
+
+const openers: List<Text> = [
+  "and", "as", "because", "but", "for", "from", "if", "in", "into", "or", "so", "that", "to",
+  "until", "when", "where", "which", "while", "who", "with",
+]
+
+pub fn schedule(talk: Talk, speed: Speed) -> List<Cue> {
+  var starts = List<(Int, Size)>(), beat = 0, burst: Size = 0, burst_words = 0
+  for index, word in talk.words {
+    starts.push((beat, burst))
+    beat += 1 + word.span.end - word.span.start
+    burst_words += 1
+    if pause_after(talk, index, burst_words) is some(pause) {
+      beat += pause.beats
+      burst += 1
+      burst_words = 0
+    }
+  }
+
+  total = length(talk, speed).micros()
+  List.filled_by(starts.size, index => {
+    (start, its_burst) = starts[index]
+    micros = total.mul_div(start, beat, :half_even) else panic("a word starts within the talk")
+    Cue { key: talk.words[index].key, at: micros * 1us, burst: its_burst }
+  })
+}
+
+pub fn length(talk: Talk, speed: Speed) -> Duration { 1m * talk.words.size / speed }
+
+fn pause_after(talk: Talk, index: Size, burst_words: Int) -> Pause? {
+  gap = talk.gap_after(index)
+  if gap.has('\n') { return :paragraph }
+
+  // The point in "3.5" has no space after it, and isn't a pause.
+  if gap.has(' ') and gap.any(char => char is '.' | '?' | '!' | '…') { return :sentence }
+  if gap.has(' ') and gap.any(char => char is ',' | ';' | ':') or gap.has('—') { return :clause }
+
+  is_before_opener = talk.words.get(index + 1) is some(next) and openers.has(next.key)
+  if burst_words >= max_burst_words or (burst_words >= min_burst_words and is_before_opener) {
+    return :breath
+  }
+
+  none
+}

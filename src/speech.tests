@@ -1,0 +1,37 @@
+import ./helpers { talk_of }
+
+fn bursts(transcript: Str) -> List<Text> {
+  schedule(talk_of(transcript), 120)
+    .chunks_by(cue => cue.burst)
+    .map(cues => cues.map(cue => cue.key).join(" "))
+}
+
+test "a burst ends at punctuation, but not inside a number" {
+  expect bursts("Right, it is 3.5 metres. Why—you ask?\n\nWell")
+    == ["right", "it is 3 5 metres", "why", "you ask", "well"]
+}
+
+test "a long clause is broken before a new thought, or else after eight words" {
+  expect bursts("salt and water cross the wall because they are small")
+    == ["salt and water cross the wall", "because they are small"]
+  expect bursts("a b c d e f g h i j") == ["a b c d e f g h", "i j"]
+}
+
+test "a long word takes longer to say, and a sentence ends in a longer pause than a clause" {
+  cues = schedule(talk_of("cat mitochondria cat, cat. cat"), 120)
+  gaps = List.filled_by(4, index => cues[index + 1].at - cues[index].at)
+  expect gaps[0] < gaps[1] and gaps[0] < gaps[2] < gaps[3]
+}
+
+test "the talk averages the speed that was asked for" {
+  talk = talk_of("One two, three four five. ".repeat(60))
+  expect length(talk, 150) == 2m
+  expect schedule(talk, 150)[150].at == 1m
+}
+
+test "words come in order, from the start, at any speed" (transcript: Text, speed: Speed) {
+  talk = Talk.parse(transcript) else return
+  times = schedule(talk, speed).map(cue => cue.at)
+  expect times.size == talk.words.size and times[0] == 0s and times.is_sorted()
+  expect times[times.size - 1] <= length(talk, speed)
+}
