@@ -1,0 +1,51 @@
+// The trainee's personal abbreviations.
+import unicode
+import ./words
+
+pub table Refusal | message: Str {
+  bad_short       | "a short form is one word, of letters and digits"
+  no_long         | "say what the short form stands for"
+  taken           | "that short form is already in your list"
+}
+
+// `short` has no capitals, so that it matches however it's typed.
+pub type Entry { pub readonly short: Text, pub readonly long: Text }
+
+pub fn Entry.new(short: Str, long: Str) -> Entry {
+  letters = unicode.nfc(unicode.trim(short)).char_list()
+  if letters.is_empty() or not letters.all(char => words.is_alphanumeric(char)) {
+    fail Refusal.bad_short
+  }
+
+  phrase = unicode.words(unicode.nfc(long)).list().join(" ")
+  if phrase.is_empty() { fail Refusal.no_long }
+  Entry { short: words.fold(letters), long: phrase }
+}
+
+// What each short form stands for, in the order that they were added.
+pub type Book { pub readonly long_forms: Map<Text, Text> = Map() }
+
+pub fn Book.new() -> Book { Book {} }
+
+pub fn Book.has(self, short: Str) -> Bool { @long_forms.has(short) }
+
+pub fn Book.entries(self) -> List<Entry> { @long_forms.map((short, long) => Entry { short, long }) }
+
+pub fn Book.add(edit self, entry: Entry) {
+  claim fails == (old self).has(entry.short)
+  claim if succeeds { @long_forms.get(entry.short) == entry.long }
+  claim every short, long in old @long_forms { @long_forms.get(short) == long }
+
+  if @has(entry.short) { fail Refusal.taken }
+  @long_forms[entry.short] = entry.long
+}
+
+// Returns what a word stands for, with a capital if it was typed with one.
+pub fn Book.expansion(self, word: [Char]) -> List<Char>? {
+  claim (result is not none) == (word.size > 0 and @has(words.fold(word)))
+
+  first = try word.first()
+  var long = (try @long_forms.get(words.fold(word))).char_list()
+  if unicode.is_upper(first) and long.size > 0 { long[0] = unicode.title_char(long[0]) }
+  long
+}

@@ -1,0 +1,48 @@
+import ./helpers { book_of }
+
+// In `keys`, < is Backspace and ^ deletes a word.
+fn typed(keys: Str) -> Text {
+  book = book_of([("cm", "cell membrane"), ("é", "énergie"), ("rec", "cm")])
+  var editor = Editor.new()
+  for key in keys.chars {
+    match key {
+      '<' => _ = editor.backspace()
+      '^' => editor.delete_word()
+      else => editor.press(key, book)
+    }
+  }
+
+  Text.from_chars(editor.chars)
+}
+
+test "a short form expands at a space, punctuation or a new line" {
+  expect typed("cm") == "cm"
+  expect typed("the cm is (cm), cm\n") == "the cell membrane is (cell membrane), cell membrane\n"
+}
+
+test "a short form inside a longer word is left alone" {
+  word = each("acm", "cms", "acme", "cm2", "10cm", "cm's", "cm-long", "x-cm", "o'cm", "cm_a", "écm")
+  expect typed("{word} ") == "{word} "
+}
+
+test "a capital carries over" { expect typed("Cm. É ") == "Cell membrane. Énergie " }
+
+test "an expansion isn't expanded again" { expect typed("rec  ") == "cm  " }
+
+test "Backspace undoes an expansion, but only straight after it" {
+  expect typed("5 Cm.< ok") == "5 Cm. ok"
+  expect typed("cm <<s ") == "cms "
+  expect typed("cm a<<") == "cell membrane"
+  expect typed("<<a") == "a"
+}
+
+test "a word that's corrected or rejoined is judged as it stands" {
+  expect typed("cx<m ") == "cell membrane "
+  expect typed("a <cm ") == "acm "
+}
+
+test "a word can be deleted" {
+  expect typed("one two, ^") == "one "
+  expect typed("cm ^<") == "cell"
+  expect typed("? ^^") == ""
+}
