@@ -1,0 +1,92 @@
+// One try at keeping up with a talk. It keeps a clock of its own, which the caller moves on.
+import ./book { Book }
+import ./editor { Editor }
+import ./score { Caption, Gauges, Match }
+import ./speech { Cue, Speed }
+import ./talk { Talk }
+import ./words { is_word_char }
+
+pub const countdown = 3s
+
+// How long a word stays on the screen after it's said.
+pub const glimpse = 4s
+
+pub type Keystroke = char(Char) | backspace | delete_word
+
+pub type Fate = caught | dropped | waiting
+
+// A caption, and where its word ends in the editor.
+type Typed { caption: Caption, end: Size }
+
+pub type Practice {
+  pub readonly cues: Frozen<List<Cue>>,
+  pub readonly editor: Editor = Editor.new(),
+  // The talk starts at 0.
+  pub readonly clock: Duration = -countdown,
+  pub readonly keys_pressed: Size = 0,
+  last_key_at: Duration = -countdown,
+  typed: List<Typed> = [],
+  matches: List<Match> = [],
+}
+
+pub fn Practice.new(talk: Talk, speed: Speed) -> Practice {
+  Practice { cues: Frozen.of(speech.schedule(talk, speed)) }
+}
+
+pub fn Practice.advance(edit self, time: Duration) {
+  require time >= 0s
+
+  @clock += time
+}
+
+pub fn Practice.press(edit self, key: Keystroke, book: Book) {
+  @keys_pressed += 1
+  @last_key_at = @clock
+  match key {
+    :char(char) => {
+      @editor.press(char, book)
+      if not is_word_char(char) { @rescore(@editor.chars.size) }
+    }
+    :backspace => @rescore(@editor.backspace())
+    :delete_word => {
+      @editor.delete_word()
+      @rescore(@editor.chars.size)
+    }
+  }
+}
+
+// Nobody types a space after their last word, so this ends it for her.
+pub fn Practice.finish(edit self, book: Book) {
+  @editor.press(' ', book)
+  @rescore(@editor.chars.size)
+}
+
+// Forgets the words that an edit has reopened, and takes in those that the last key has ended. The
+// first `unchanged` characters are as they were.
+fn Practice.rescore(edit self, unchanged: Size) {
+  while @typed.last() is some(last) and last.end >= unchanged { _ = @typed.pop() }
+
+  scanned = @typed.last()?.end else 0
+  rest = @editor.chars[scanned..]
+  for span in words.spans(rest) {
+    key = words.key(rest[span.start..span.end])
+    if span.end < rest.size and not key.is_empty() {
+      @typed.push(Typed { caption: Caption { key, at: @last_key_at }, end: scanned + span.end })
+    }
+  }
+
+  @matches = score.align(@cues.value, @typed.map(word => word.caption))
+}
+
+pub fn Practice.gauges(self) -> Gauges { Gauges.read(@cues.value, @matches, @clock) }
+
+pub fn Practice.is_over(self) -> Bool { @gauges().settled() == @cues.value.size }
+
+// What has become of a word that has been said.
+pub fn Practice.fate(self, cue: Size) -> Fate {
+  if cue >= @gauges().settled() { return :waiting }
+  found = @matches[@matches.partition_point(pair => pair.cue < cue)..]
+  if found.first()?.cue == cue { :caught } else { :dropped }
+}
+
+pub fn Practice.is_visible(self, cue: Size) -> Bool { 0s <= @clock - @cues.value[cue].at < glimpse }

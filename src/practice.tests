@@ -1,0 +1,105 @@
+import ./helpers { book_of, talk_of }
+
+fn my_book() -> Book { book_of([("cm", "cell membrane"), ("a", "and")]) }
+
+// At 120 words a minute, a short talk has been said two seconds in.
+fn started(transcript: Str) -> Practice {
+  var practice = Practice.new(talk_of(transcript), 120)
+  practice.advance(countdown + 2s)
+  practice
+}
+
+// In `keys`, < is Backspace and ^ deletes a word.
+fn Practice.type_keys(edit self, keys: Str) {
+  for char in keys.chars {
+    key: Keystroke = match char {
+      '<' => :backspace
+      '^' => :delete_word
+      else => :char(char)
+    }
+
+    @press(key, my_book())
+  }
+}
+
+fn Practice.fates(self) -> List<Fate> { List.filled_by(@gauges().spoken(), cue => @fate(cue)) }
+
+test "nothing is said during the countdown, and a word is only shown briefly" {
+  var practice = Practice.new(talk_of("Hello there"), 120)
+  expect practice.gauges().spoken() == 0 and not practice.is_visible(0)
+  practice.advance(countdown)
+  expect practice.is_visible(0) and not practice.is_visible(1)
+  practice.advance(glimpse)
+  expect not practice.is_visible(0) and practice.is_visible(1)
+}
+
+test "an abbreviation catches each word that it stands for" {
+  var practice = started("The cell membrane leaks.")
+  practice.type_keys("cm ")
+  expect practice.fates() == [:dropped, :caught, :caught, :waiting]
+  expect practice.keys_pressed == 3 and not practice.is_over()
+  practice.type_keys("leaks.")
+  expect practice.is_over()
+}
+
+test "a word counts once it's ended, and no longer when it's reopened" {
+  var practice = started("one two")
+  practice.type_keys("one")
+  expect practice.fates() == [:waiting, :waiting]
+  practice.type_keys(" twp <<o ")
+  expect practice.fates() == [:caught, :caught]
+  practice.type_keys(each("<", "^"))
+  expect practice.fates() == [:caught, :waiting]
+}
+
+test "undoing an expansion scores what was typed instead" {
+  var practice = started("a cat and")
+  practice.type_keys("a <")
+  expect practice.fates() == [:caught, :waiting, :waiting]
+}
+
+test "a correction doesn't make the words before it late" {
+  var practice = started("one two")
+  practice.type_keys("one t")
+  practice.advance(1m)
+  practice.type_keys("<")
+  expect practice.fates() == [:caught, :dropped]
+}
+
+test "a last word with no space after it counts from when it was typed" {
+  var practice = started("cell membrane")
+  practice.type_keys("cm")
+  practice.advance(1m)
+  practice.finish(my_book())
+  expect practice.fates() == [:caught, :caught] and practice.keys_pressed == 2
+}
+
+table Step | keys: Str {
+  short    | "cm"
+  letter   | "a"
+  word     | "cell"
+  dash     | "-"
+  space    | " "
+  stop     | "."
+  back     | "<"
+  erase    | "^"
+  wait     | ""
+}
+
+test "whatever she types, the words that are scored are those on the screen" (steps: List<Step>) {
+  var practice = started("A cell, and a cell membrane. And a cell membrane - a cm.")
+  for step in steps {
+    practice.type_keys(step.keys)
+    if step is :wait { practice.advance(1500ms) }
+
+    shown = Text.from_chars(practice.editor.chars).replace(".", " ").replace("-", "")
+    pieces = shown.split(' ').list()
+    ended = pieces[..pieces.size - 1].filter(piece => not piece.is_empty())
+    expect practice.typed.map(word => word.caption.key).join(" ") == ended.join(" ")
+
+    gauges = practice.gauges()
+    expect gauges.spoken() == practice.cues.value.count(cue => cue.at <= practice.clock)
+    expect gauges.caught == practice.fates().count(fate => fate is :caught)
+    expect gauges.dropped == practice.fates().count(fate => fate is :dropped)
+  }
+}
