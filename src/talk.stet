@@ -43,6 +43,19 @@ pub fn Talk.gap_after(self, index: Size) -> [Char] {
   @chars[@words[index].span.end..next_start]
 }
 
+// The word with the punctuation that belongs to it on either side, and the whitespace after that.
+pub fn Talk.punctuated(self, index: Size) -> Text {
+  Text.from_chars(@chars[@opening(index)..@opening(index + 1)])
+}
+
+// Where a word starts, counting an opening quote or bracket.
+fn Talk.opening(self, index: Size) -> Size {
+  if index == 0 { return 0 }
+  gap = @gap_after(index - 1)
+  space = gap.find_last_where(char => char.is_space())
+  @words[index - 1].span.end + if space is some(at) { at + 1 } else { gap.size }
+}
+
 fn parts_of_words(chars: [Char]) -> Set<Text> {
   var parts = Set<Text>()
   for part in chars.split_where(char => not words.is_alphanumeric(char)) {

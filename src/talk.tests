@@ -22,3 +22,8 @@ test "the talk has its words in any case, and their parts" {
 test "any text can be read, and ends in whitespace" (transcript: Text) {
   if Talk.parse(transcript) is some(talk) { expect talk.chars.last() is some(' ' | '\n') }
 }
+
+test "punctuation goes with the word that it touches" {
+  talk = talk_of(`"Yes," (he said) 3.5`)
+  expect List.filled_by(5, i => talk.punctuated(i)) == [`"Yes," `, "(he ", "said) ", "3.", "5 "]
+}

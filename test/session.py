@@ -1,0 +1,13 @@
+#!/usr/bin/env python3
+"""Goes through a short session with the built program."""
+from pathlib import Path
+
+from terminal import Program
+
+Path("talk.txt").write_text("The cell membrane leaks. A cell membrane heals.")
+program = Program("talk.txt", "--wpm", "600")
+program.press("", "Ready when you are")
+program.press("\r", "0 of 8")
+program.press("the cell membrane leaks a membrane heals ", "1 of 8 (13%)")
+program.press("\t", "Ready when you are")
+program.quit()
