@@ -4,10 +4,11 @@
 import cli
 import io
 import screen_io { ScreenIo }
+import settings
 import terminal
 import extra/term_ui as ui
 import ./app { App }
-import ./book { Book }
+import ./list_file
 import ./speech { Speed }
 import ./talk { Talk }
 import ./view
@@ -16,32 +17,47 @@ import ./view
 data Options {
   transcript: cli.File,
   wpm: Speed = 100,  // how many words the speaker says in a minute
+  list: cli.File?,   // keep your abbreviations in this file, and not in your home folder
 }
 
-Options is cli.Cli { transcript as "TRANSCRIPT", wpm as "--wpm N" }
+Options is cli.Cli {
+  transcript as "TRANSCRIPT", wpm as "--wpm N", list as "--list FILE"
+}
 
 // How long the program has to finish after a signal such as SIGTERM.
 const time_to_stop = 5s
 
 type Failure { message: LogLine }
 
-fn load(options: Options) -> App {
+fn list_path(options: Options) -> Path {
+  if options.list is some(file) { return file.path() }
+  folder = settings.path("XDG_DATA_HOME/keepup")
+    else settings.path("HOME/.local/share/keepup")
+    else fail settings.invalid("HOME", "it isn't set, so give --list")
+  io.make_private_folders(folder)
+  "{folder}/abbreviations.txt"
+}
+
+fn load(options: Options, list: Path) -> App {
   transcript = io.read_text(options.transcript.path()) catch e {
     fail Failure { message: "can't read the transcript: {e}" }
   }
 
   talk = Talk.parse(transcript) else fail Failure { message: "the transcript has no words" }
-  App {
-    title: options.transcript.text(),
-    talk: Frozen.of(talk),
-    speed: options.wpm,
-    book: Book.new(),
+  book = list_file.load(list) catch e {
+    fail Failure { message: "can't read your abbreviations in {list}: {e}" }
   }
+
+  App { title: options.transcript.text(), talk: Frozen.of(talk), speed: options.wpm, book }
 }
 
 // Takes over the terminal, runs the view until it ends, and then puts the terminal back.
 fn run(options: Options) -> ui.Ending {
-  var state = load(options)
+  list = list_path(options) catch e {
+    fail Failure { message: "there's nowhere to keep your abbreviations: {e}" }
+  }
+
+  var state = load(options, list)
   (ending, received) = terminal.full_screen(time_to_stop, screen => with ScreenIo = screen.io() {
     ui.run(edit state, ui.Options { uses_mouse: false }, (edit draft, edit provider) => {
       with ui.View = edit provider { view.show(edit draft) }

@@ -6,7 +6,13 @@ import server/scenarios { HostProcess, becomes_true, run_command, start_command,
 const transcript = "The cell membrane leaks. The cell membrane heals."
 
 fn with_machine(scene: fn()) {
-  scenarios.run(main, autostart: false, files: [("talk.txt", transcript)], scene)
+  scenarios.run(
+    main,
+    autostart: false,
+    settings: ["HOME=home"],
+    files: [("talk.txt", transcript)],
+    scene,
+  )
 }
 
 fn screen(process: HostProcess) -> Text {
@@ -38,6 +44,13 @@ test "the talk runs by the clock, at the speed that was asked for" with scenario
   })
 }
 
+test "her saved abbreviations expand" with scenarios {
+  with_machine(() => {
+    write_file("mine.txt", "tcm = the cell membrane\n")
+    press(launch("talk.txt --list mine.txt"), "\rTcm!", "The cell membrane!")
+  })
+}
+
 test "q quits, and Ctrl-C isn't a success" with scenarios {
   with_machine(() => {
     for (key, exit_code) in [("q", 0), ("\x03", 130)] {
@@ -58,6 +71,7 @@ test "it says why it can't start" with scenarios {
     write_file("blank.txt", " ... ")
     expect_refusal("missing.txt", 1, "can't read the transcript")
     expect_refusal("blank.txt", 1, "the transcript has no words")
+    expect_refusal("talk.txt --list blank.txt", 1, "line 1: say what the short form stands for")
     expect_refusal("talk.txt --wpm 0", 2, "--wpm")
     expect_refusal("talk.txt", 1, "can't use the terminal")
   })

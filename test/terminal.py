@@ -17,7 +17,10 @@ class Program:
         self.keyboard, terminal = pty.openpty()
         fcntl.ioctl(terminal, termios.TIOCSWINSZ, struct.pack("4H", 24, 80, 0, 0))
         self.process = subprocess.Popen(
-            [os.environ["PROGRAM"], *arguments], stdin=terminal, stdout=terminal
+            [os.environ["PROGRAM"], *arguments],
+            stdin=terminal,
+            stdout=terminal,
+            env={"HOME": os.getcwd(), "TERM": "xterm-256color"},
         )
         os.close(terminal)
 
