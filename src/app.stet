@@ -1,6 +1,6 @@
 // Which screen is showing, and how the trainee gets from one to another. There are no ports here,
 // so the caller says what time it is.
-import ./book { Book }
+import ./book { Book, Entry }
 import ./practice { Practice }
 import ./speech { Speed }
 import ./talk { Talk }
@@ -9,9 +9,29 @@ const speed_step = 10
 
 pub data Live { practice: Practice, last_tick: Duration, is_paused: Bool = false }
 
-pub type Screen = home | live(Live)
+pub data Form { short: Text = "", long: Text = "" }
 
-pub data App { title: Text, talk: Frozen<Talk>, speed: Speed, book: Book, screen: Screen = :home }
+pub type Dialog = adding(Form) | deleting(Entry)
+
+pub data Browsing { selected: Size = 0, dialog: Dialog? = none }
+
+pub type Screen = home | live(Live) | list(Browsing)
+
+pub data App {
+  title: Text,
+  talk: Frozen<Talk>,
+  speed: Speed,
+  book: Book,
+  screen: Screen = :home,
+  // Why the last change to her list wasn't made.
+  problem: Text = "",
+}
+
+// Her short forms that are also words in this talk, and so will expand when she doesn't want them
+// to.
+pub fn App.clashes(self) -> List<Text> {
+  @book.long_forms.keys().filter(short => not @talk.starts_of(short).is_empty())
+}
 
 pub fn App.speed_up(edit self) {
   if @speed.checked_add(speed_step) is some(faster) { @speed = faster }

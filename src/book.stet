@@ -5,7 +5,7 @@ import ./words
 pub table Refusal | message: Str {
   bad_short       | "a short form is one word, of letters and digits"
   no_long         | "say what the short form stands for"
-  taken           | "that short form is already in your list"
+  taken           | "you already have that short form"
 }
 
 // `short` has no capitals, so that it matches however it's typed.

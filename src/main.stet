@@ -60,7 +60,7 @@ fn run(options: Options) -> ui.Ending {
   var state = load(options, list)
   (ending, received) = terminal.full_screen(time_to_stop, screen => with ScreenIo = screen.io() {
     ui.run(edit state, ui.Options { uses_mouse: false }, (edit draft, edit provider) => {
-      with ui.View = edit provider { view.show(edit draft) }
+      with ui.View = edit provider { view.show(edit draft, list) }
     })
   }) catch e {
     fail Failure { message: "can't use the terminal: {e}" }

@@ -11,6 +11,8 @@ pub type Talk {
   pub readonly words: List<Word>,
   // The key of each word, and of each part of one, such as the "ray" of "x-ray".
   vocabulary: Set<Text>,
+  // Where each word starts in `chars`, by its folded spelling.
+  starts: Map<Text, List<Size>>,
 }
   claim @words.size > 0
   claim every word in @words { words.is_whole_word(@chars, word.span.start, word.span.end) }
@@ -26,8 +28,19 @@ pub fn Talk.parse(transcript: Str) -> Talk? {
 
   var vocabulary = parts_of_words(chars)
   vocabulary.extend(spoken.map(word => word.key))
-  Talk { chars, words: spoken, vocabulary }
+
+  var starts = Map<Text, List<Size>>()
+  for word in spoken {
+    starts.get_or_insert(words.fold(chars[word.span.start..word.span.end]), [])
+      .push(word.span.start)
+  }
+
+  Talk { chars, words: spoken, vocabulary, starts }
 }
+
+// Returns where each word that's spelled this way starts, in order. Unlike `has_word`, it tells
+// "well" from "we'll".
+pub fn Talk.starts_of(self, spelling: Str) -> [Size] { @starts.get(spelling) else [] }
 
 pub fn Talk.has_word(self, key: Str) -> Bool {
   claim if any word in @words { word.key == key } { result }

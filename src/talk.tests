@@ -27,3 +27,8 @@ test "punctuation goes with the word that it touches" {
   talk = talk_of(`"Yes," (he said) 3.5`)
   expect List.filled_by(5, i => talk.punctuated(i)) == [`"Yes," `, "(he ", "said) ", "3.", "5 "]
 }
+
+test "a word is found by its exact spelling, capitals aside" {
+  talk = talk_of("Well, we'll do well-ish, well")
+  expect talk.starts_of("well") == [0, 25] and talk.starts_of("ish").is_empty()
+}

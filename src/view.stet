@@ -2,13 +2,14 @@
 import extra/term_ui as ui
 import extra/tui { Run }
 import ./app { App }
+import ./list_view
 import ./live_view
 import ./look
 import ./score
 import ./speech
 
 // This runs again after every key or timer, so the state is only changed inside a handler.
-pub fn show(edit state: App) {
+pub fn show(edit state: App, list_path: Path) {
   ui.column(height: :fill, padding: (1, 0), () => {
     ui.styled_text(
       runs: [
@@ -21,6 +22,7 @@ pub fn show(edit state: App) {
     match state.screen {
       :home => home(edit state)
       :live(_) => live_view.show(edit state)
+      :list(_) => list_view.show(edit state, list_path)
     }
 
     ui.key_help()
@@ -34,6 +36,7 @@ fn home(edit state: App) {
       length = look.minutes(speech.length(talk, state.speed))
       fact("Talk", "{talk.words.size.with_noun("word", "words")}, lasting {length}")
       fact("Speed", "{state.speed} words a minute")
+      fact("Your list", state.book.long_forms.size.with_noun("abbreviation", "abbreviations"))
     })
 
     ui.text(
@@ -41,11 +44,24 @@ fn home(edit state: App) {
         + " Capitals and punctuation don't count. A word is dropped if you skip it, misspell it or"
         + " fall {score.patience.seconds()} seconds behind."
     )
+
+    ui.text(
+      "Your abbreviations expand when you end the word. Backspace straight afterward undoes that."
+    )
+
+    clashes = state.clashes()
+    if not clashes.is_empty() {
+      ui.text(
+        "Careful: these short forms are also words in this talk: {clashes.join(", ")}",
+        style: look.warning,
+      )
+    }
   })
 
   if ui.is_pressed(:enter, help: "start") { state.start(ui.elapsed()) }
   if ui.is_pressed(:left, help: "slower") { state.slow_down() }
   if ui.is_pressed(:right, help: "faster") { state.speed_up() }
+  if ui.is_pressed(:char('a'), help: "abbreviations") { state.screen = :list(app.Browsing {}) }
   if ui.is_pressed(:char('q'), help: "quit") { ui.quit() }
 }
 

@@ -1,6 +1,13 @@
-import ./helpers { book_of, talk_of }
+import io
+import system { FakeDisk }
+import ./book { Entry }
+import ./helpers { talk_of }
+import ./list_file
+
+with Fs, Disk, FileInfo, FileControl = FakeDisk.new()
 
 const escape = "\x1b"
+const down = "\x1b[B"
 const left = "\x1b[D"
 const right = "\x1b[C"
 
@@ -9,14 +16,17 @@ type Trainee { state: App, session: ui.Session }
 
 fn Trainee.new(transcript: Str, pairs: [(Str, Str)] = []) -> Trainee {
   talk = Frozen.of(talk_of(transcript))
-  state = App { title: "talk.txt", talk, speed: 120, book: book_of(pairs) }
+  saved = list_file.add("list", pairs.map(((short, long)) => Entry.new(short, long)))
+  state = App { title: "talk.txt", talk, speed: 120, book: saved }
   Trainee { state, session: ui.Session.new((80, 24)) }
 }
 
 // Each of these returns the text on the screen afterward.
 fn Trainee.press(edit self, keys: Str) -> Text {
   @session.send_keys(keys)
-  @session.render((edit provider) => with ui.View = edit provider { show(edit @state) }).text()
+  @session
+    .render((edit provider) => with ui.View = edit provider { show(edit @state, "list") })
+    .text()
 }
 
 fn Trainee.wait(edit self, time: Duration) -> Text {
@@ -74,4 +84,44 @@ test "the captions scroll to keep the cursor in view" {
   var trainee = Trainee.new("Quite so.")
   expect trainee.press("\rfirst{"\r".repeat(30)}last").contains("last_")
   expect not trainee.press("").contains("first")
+}
+
+test "an abbreviation that she adds is saved, and expands in the next run" {
+  var trainee = Trainee.new("Quite so.")
+  expect trainee.press("a").contains("no abbreviations yet")
+  expect trainee.press("aqs\rquite so\r").contains("quite so")
+  expect io.read_text("list") == "qs = quite so\n"
+  expect trainee.press(escape).contains("1 abbreviation")
+  expect trainee.press("\rqs ").contains("quite so _")
+}
+
+test "an entry that's refused stays in the form, with the reason" {
+  var trainee = Trainee.new("Quite so.", [("qs", "quite so")])
+  refused = trainee.press("aaQS\rquestions\r")
+  expect refused.contains("already have") and refused.contains("questions")
+  expect not trainee.press(escape).contains("already have")
+  expect io.read_text("list") == "qs = quite so\n"
+}
+
+test "a save that fails is reported, and can be tried again" {
+  var trainee = Trainee.new("Quite so.")
+  Fs.free_bytes = 0
+  expect trainee.press("aaqs\rquite so\r").contains("Not saved")
+    and not trainee.state.book.has("qs")
+  Fs.free_bytes = 1 << 20
+  expect not trainee.press("\r").contains("Not saved") and trainee.state.book.has("qs")
+}
+
+test "an abbreviation is deleted only after y" {
+  var trainee = Trainee.new("Quite so.", [("qs", "quite so"), ("bc", "because")])
+  _ = trainee.press("a{down}x{escape}")
+  expect trainee.press("y").contains("because")
+  expect not trainee.press("xy").contains("because")
+  expect io.read_text("list") == "qs = quite so\n"
+}
+
+test "she's warned of a short form that is a word in this talk" {
+  var trainee = Trainee.new("So, don't.", [("so", "someone"), ("t", "the")])
+  expect trainee.press("").contains("words in this talk: so ")
+  expect trainee.press("a").count("a word in this talk") == 1
 }

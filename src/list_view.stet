@@ -1,0 +1,128 @@
+// The screen that lists her abbreviations, where she can add and delete them.
+import io
+import extra/term_ui as ui
+import ./app { App, Form }
+import ./book { Entry, Refusal }
+import ./list_file
+import ./look
+
+const columns = [
+  ui.TableColumn { title: "Short", width: :at_most(16) },
+  ui.TableColumn { title: "Stands for" },
+  ui.TableColumn { title: "", width: :fit },
+]
+
+pub fn show(edit state: App, list_path: Path) {
+  :list(shown) = state.screen else return
+  var browsing = shown
+  entries = state.book.entries()
+  ui.panel("Your abbreviations", height: :fill, padding: (1, 0), () => {
+    if entries.is_empty() {
+      return ui.text(
+        "You have no abbreviations yet. Add one, or caption the talk to get proposals."
+      )
+    }
+
+    browsing.selected = ui.table_list(
+      "entries",
+      columns,
+      entries.size,
+      browsing.selected,
+      (row, column) => {
+        entry = entries[row]
+        match column {
+          0 => ui.label(entry.short, style: look.strong)
+          1 => ui.label(entry.long)
+          else => {
+            is_clash = not state.talk.starts_of(entry.short).is_empty()
+            ui.label(if is_clash { "a word in this talk" } else { "" }, style: look.warning)
+          }
+        }
+      },
+    )
+  })
+
+  if ui.is_pressed(:char('a'), help: "add") { browsing.dialog = :adding(Form {}) }
+  if entries.get(browsing.selected) is some(entry) and ui.is_pressed(:char('x'), help: "delete") {
+    browsing.dialog = :deleting(entry)
+  }
+
+  if edit browsing.dialog is some(dialog) {
+    is_closed = match edit dialog {
+      :adding(form) => add_dialog(edit state, edit form, list_path)
+      :deleting(entry) => delete_dialog(edit state, entry, list_path)
+    }
+
+    if is_closed {
+      if dialog is :adding(_) and state.book.long_forms.size > entries.size {
+        browsing.selected = state.book.long_forms.size - 1
+      }
+
+      browsing.dialog = none
+      state.problem.clear()
+    }
+  }
+
+  state.screen = if ui.is_pressed(:escape, help: "back") { :home } else { :list(browsing) }
+}
+
+// Each dialog returns true when it closes.
+fn add_dialog(edit state: App, edit form: Form, list_path: Path) -> Bool {
+  var is_closed = false
+  ui.dialog("add", "New abbreviation", () => {
+    ui.label("Short form", style: look.muted)
+    if ui.text_input("short", edit form.short, placeholder: "cm") { ui.focus("long") }
+    ui.label("Stands for", style: look.muted)
+    if ui.text_input("long", edit form.long, placeholder: "cell membrane") {
+      is_closed = try_change(edit state, () => {
+        list_file.add(list_path, [Entry.new(form.short, form.long)])
+      })
+    }
+
+    show_problem(state)
+    ui.label("enter save  tab other field  escape cancel", style: look.muted)
+    if ui.is_pressed(:escape) { is_closed = true }
+  })
+
+  is_closed
+}
+
+fn delete_dialog(edit state: App, entry: Entry, list_path: Path) -> Bool {
+  var is_closed = false
+  ui.dialog("delete", "Delete this abbreviation?", () => {
+    ui.text("{entry.short} = {entry.long}")
+    if ui.is_pressed(:char('y'), help: "delete") {
+      is_closed = try_change(edit state, () => list_file.remove(list_path, entry))
+    }
+
+    if ui.is_pressed(:escape, help: "keep") { is_closed = true }
+    show_problem(state)
+    ui.key_help()
+  })
+
+  is_closed
+}
+
+// Takes up the list that `save` returns, or else notes why it failed. So what's on the screen has
+// always been saved.
+pub fn try_change(
+  edit state: App,
+  save: fn() -> book.Book fails Refusal | list_file.Damaged | io.Error,
+) -> Bool {
+  state.book = save() catch e {
+    state.problem = match e {
+      Refusal(refusal) => "Not saved: {refusal.message}."
+      list_file.Damaged(damage) => "Not saved: your list has a mistake on {damage}."
+      io.Error(reason) => "Not saved: {reason}."
+    }
+
+    return false
+  }
+
+  state.problem.clear()
+  true
+}
+
+pub fn show_problem(state: App) {
+  if not state.problem.is_empty() { ui.text(state.problem, style: look.bad) }
+}
