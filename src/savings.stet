@@ -1,0 +1,118 @@
+// How many keys a list of abbreviations saves on a talk. It's counted from one way of typing the
+// whole talk, in which each character is typed by hand or comes from a single expansion.
+import ./book { Book }
+import ./talk { Talk }
+import ./words { is_word_char }
+
+// Typing `short` in place of the talk's characters from `start` up to `end`.
+pub data Use { start: Size, end: Size, short: Text } where start < end
+
+// The key that ends the word is pressed either way, so it isn't counted.
+pub fn Use.keys_saved(self) -> Int { @end - @start - @short.char_count() }
+
+// `undos` counts the words that are typed by hand but are also short forms. Each costs a Backspace.
+pub data Plan { uses: List<Use>, undos: Size }
+
+pub fn Plan.keys_saved(self) -> Int { @uses.sum(use => use.keys_saved()) - @undos }
+
+// The short form would be a whole word there, a key follows to expand it, and it gives the talk's
+// own text, capitals aside.
+spec fn works(use: Use, chars: [Char], book: Book) -> Bool {
+  words.stands_alone(chars, use.start, use.end)
+    and use.end < chars.size
+    and book.long_forms.get(use.short) is some(long)
+    and words.fold(chars[use.start..use.end]) == words.fold(long.char_list())
+}
+
+spec fn are_apart(uses: [Use]) -> Bool {
+  every later in 0..uses.size {
+    every earlier in 0..later { uses[earlier].end < uses[later].start }
+  }
+}
+
+// Returns the way of typing the talk that takes the fewest keys.
+pub fn plan(talk: Talk, book: Book) -> Plan {
+  claim every use in result.uses { works(use, talk.chars, book) }
+  claim are_apart(result.uses)
+
+  var possible = List<Use>(), clashes = List<Size>()
+  for short, long in book.long_forms {
+    invariant every use in possible { works(use, talk.chars, book) }
+
+    possible.append(places(talk, long).map(span => Use { start: span.start, end: span.end, short }))
+    clashes.extend(talk.starts_of(short))
+  }
+
+  clashes.sort()
+  possible.sort_by_int(use => use.start)
+  uses = choose(possible, possible.map(use => use.keys_saved() + count_inside(use, clashes)))
+  Plan { uses, undos: clashes.size - uses.sum(use => count_inside(use, clashes)) }
+}
+
+// However its phrases overlap, a list never saves more keys than the talk has.
+pub fn keys_saved(talk: Talk, book: Book) -> Int {
+  claim result <= talk.chars.size
+
+  best = plan(talk, book)
+  proof fit_in_talk(best.uses, talk.chars.size)
+  best.keys_saved()
+}
+
+proof fn fit_in_talk(uses: [Use], size: Int) {
+  require size >= 0 and are_apart(uses) and every use in uses { use.start <= use.end <= size }
+  claim uses.sum(use => use.keys_saved()) <= size
+
+  if uses.last() is some(last) { fit_in_talk(uses[..uses.size - 1], last.start) }
+}
+
+// Returns each place where the talk has this phrase as whole words.
+fn places(talk: Talk, phrase: Str) -> List<words.Span> {
+  claim every span in result {
+    words.stands_alone(talk.chars, span.start, span.end)
+      and span.end < talk.chars.size
+      and words.fold(talk.chars[span.start..span.end]) == words.fold(phrase.char_list())
+  }
+
+  letters = phrase.char_list()
+  first_word = words.spans(letters).first() else return []
+  wanted = words.fold(letters)
+  chars = talk.chars
+  talk.starts_of(words.fold(letters[first_word.start..first_word.end])).filter_map(at => {
+    start = try Size.of(at - first_word.start)
+    end = start + letters.size
+    if end >= chars.size or is_word_char(chars[end]) { return none }
+    if start > 0 and is_word_char(chars[start - 1]) { return none }
+    if words.fold(chars[start..end]) != wanted { return none }
+    words.Span { start, end }
+  })
+}
+
+fn count_inside(use: Use, positions: [Size]) -> Int {
+  positions.partition_point(at => at < use.end) - positions.partition_point(at => at < use.start)
+}
+
+// Picks the uses that gain the most without overlapping, from ones that are in order of their
+// start.
+fn choose(possible: [Use], gains: [Int]) -> List<Use> {
+  claim are_apart(result) and every use in result { possible.has(use) }
+
+  // `best[i]` is the most that can be gained from `possible[i..]`.
+  var best = List.filled(possible.size + 1, 0)
+  for i, use in reverse possible {
+    next = possible.partition_point(other => other.start <= use.end)
+    best[i] = max(best[i + 1], gains[i] + best[next])
+  }
+
+  var chosen = List<Use>(), free_from = 0
+  for i, use in possible {
+    invariant are_apart(chosen)
+    invariant every taken in chosen { taken.end < free_from and possible.has(taken) }
+
+    if use.start >= free_from and best[i] > best[i + 1] {
+      chosen.push(use)
+      free_from = use.end + 1
+    }
+  }
+
+  chosen
+}

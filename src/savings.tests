@@ -1,0 +1,137 @@
+import ./book { Entry }
+import ./editor { Editor }
+import ./helpers { book_of, talk_of }
+
+fn saved(transcript: Str, pairs: [(Str, Str)]) -> Int {
+  keys_saved(talk_of(transcript), book_of(pairs))
+}
+
+test "a saving counts characters and the spaces inside a phrase, but not the key that ends it" {
+  expect saved("Cell membrane, cell\nmembrane", [("cm", "cell membrane")]) == 22
+  expect saved("été", [("é", "été")]) == 2
+}
+
+test "a phrase inside a longer one isn't counted twice" {
+  pairs = [("cm", "cell membrane"), ("mb", "membrane")]
+  expect saved("cell membrane", pairs) == 11
+  expect saved("cell membrane and membrane", pairs) == 17
+}
+
+test "of phrases that overlap, the better one counts" {
+  expect saved("the cell membrane", [("tc", "the cell"), ("cm", "cell membrane")]) == 11
+  expect saved("very very very", [("vv", "very very")]) == 7
+}
+
+test "part of a word, or a phrase with punctuation in its way, saves nothing" {
+  transcript = "cell membranes, subcell membrane, cell membrane's, cell. Membrane cell\n\nmembrane"
+  expect saved(transcript, [("cm", "cell membrane")]) == 0
+}
+
+test "a phrase may have punctuation of its own" {
+  pairs = [("eg", "for example,"), ("lg", "[laughter]")]
+  expect saved("For example, [laughter] for example. Laughter", pairs) == 18
+}
+
+test "a short form that's also a real word costs a Backspace, unless a phrase covers it" {
+  expect saved("so it is so", [("so", "someone")]) == -2
+  expect saved("so it is so", [("so", "someone"), ("si", "so it")]) == 2
+}
+
+// With so few pieces, phrases often overlap, and short forms are often words of the talk.
+table Piece | text: Str {
+  a         | "a "
+  bee       | "bee "
+  capital   | "Bee "
+  long      | "déjà "
+  joined    | "bee-"
+  comma     | "a, "
+  bracket   | "("
+  glued     | "a"
+}
+
+table Short {
+  a
+  bee
+  x
+  yy
+}
+
+type Transcript = List<Piece> where it.size <= 12
+type Phrase = List<Piece> where 1 <= it.size <= 3
+
+fn joined(pieces: [Piece]) -> Text { pieces.map(piece => piece.text).join("") }
+
+fn book_from(pairs: [(Short, Phrase)]) -> Book {
+  var book = Book.new()
+  for (short, phrase) in pairs {
+    entry = Entry.new(short.name, joined(phrase) + "a")
+    if not book.has(entry.short) { book.add(entry) }
+  }
+
+  book
+}
+
+// Types the talk into the real editor as the plan says. Returns the text, and the keys that it
+// took.
+fn type_out(talk: Talk, book: Book) -> (Text, Int) {
+  uses = plan(talk, book).uses
+  var editor = Editor.new(), keys = 0, at = 0
+  while at < talk.chars.size {
+    use = uses.first_where(each_use => each_use.start == at)
+    if use is some(used) {
+      for char in used.short.chars {
+        editor.press(char, book)
+        keys += 1
+      }
+
+      at = used.end
+    }
+
+    editor.press(talk.chars[at], book)
+    keys += 1
+    if use is none and editor.has_just_expanded() {
+      _ = editor.backspace()
+      keys += 1
+    }
+
+    at += 1
+  }
+
+  (Text.from_chars(editor.chars), keys)
+}
+
+// Tries every short form at every place, going by what the editor does with it.
+fn fewest_keys(talk: Talk, book: Book) -> Int {
+  chars = talk.chars.map(char => char.lower_ascii())
+  var fewest = List.filled(chars.size + 1, 1000)
+  fewest[0] = 0
+  for at in 0..chars.size {
+    if at > 0 and is_word_char(chars[at - 1]) { continue }
+    var end = at
+    while is_word_char(chars[end]) { end += 1 }
+    undo = if book.has(Text.from_chars(chars[at..end])) { 1 } else { 0 }
+    fewest[end + 1] = min(fewest[end + 1], fewest[at] + end + 1 - at + undo)
+
+    for short, long in book.long_forms {
+      after = at + long.char_count()
+      if after >= chars.size or is_word_char(chars[after]) { continue }
+      if Text.from_chars(chars[at..after]) != long.lower_ascii() { continue }
+      fewest[after + 1] = min(fewest[after + 1], fewest[at] + short.size + 1)
+    }
+  }
+
+  fewest[chars.size]
+}
+
+test "typing the talk takes exactly the keys that are claimed, and no way takes fewer" (
+  pieces: Transcript,
+  pairs: List<(Short, Phrase)>,
+) {
+  // The talk has each phrase, so that they're all used.
+  book = book_from(pairs)
+  talk = talk_of("{joined(pieces)}a {book.long_forms.values().join(" ")} {joined(pieces)}")
+  (text, keys) = type_out(talk, book)
+  expect text.lower_ascii() == Text.from_chars(talk.chars).lower_ascii()
+  expect keys == talk.chars.size - keys_saved(talk, book)
+  expect keys == fewest_keys(talk, book)
+}
