@@ -1,0 +1,78 @@
+// Makes up short forms that are easy to guess: a phrase's initials, or a word's consonants.
+import ./book { Book, Entry }
+import ./talk { Talk }
+import ./words
+
+// A short form that saves less than this each time isn't worth remembering.
+const min_keys_saved = 2
+
+// This talk may not use these, but the next one will.
+const everyday_words = """
+  ad ah am an as at ax be by do eh go ha he hi if in is it me mr ms my no of oh ok on or ox so to tv
+  uh um up us we ace act add age ago aid aim air all and ant any arc are arm art ash ask ate bad bag
+  ban bar bat bed bet bid big bin bit box boy bus but buy can cap car cat cry cup cut dam day did
+  die dig dim dip dog dot dry due ear eat egg end era eye fan far fat fed fee few fit fix fly for
+  fry fun gap gas get god got gun gut guy gym had has hat her hid him hip his hit hot how ice ill
+  ink inn ion its job key kid lab law lay led leg let lid lie lip lit log lot low mad man map mat
+  may men met mix mrs mud net new nor not now nut oak odd off oil old one opt our out owe own pan
+  pay pen per pet pin pit pop pot put ran rat raw red rid rod row run sad sat saw say sea see set
+  sex she shy sin sir sit six sky son spy sum sun tap tax tea ten the tie tin tip ton too top try
+  two use van war was way web wet who why win wit won yes yet you also area into item that this
+  them then they what when with
+  """
+
+// Returns none if the phrase is too short to be worth a short form, or all of its forms are taken.
+pub fn invent(phrase: Str, talk: Talk, book: Book) -> Entry? {
+  claim if result is some(entry) {
+    not book.has(entry.short) and every word in talk.words { word.key != entry.short }
+  }
+
+  for short in ideas(phrase) {
+    entry = Entry.new(short, phrase) catch _ { panic("an idea is made of a phrase's letters") }
+    is_worthwhile = entry.short.char_count() + min_keys_saved <= phrase.char_count()
+    if is_worthwhile and is_free(entry.short, talk, book) { return entry }
+  }
+
+  none
+}
+
+fn is_free(short: Str, talk: Talk, book: Book) -> Bool {
+  not book.has(short) and not talk.has_word(short) and not everyday_words.words().has(short)
+}
+
+// How long the phrase's short form is if the first idea for it is free.
+pub fn usual_size(phrase: [Char]) -> Int {
+  word_count = phrase.count(char => char == ' ') + 1
+  if word_count > 1 { word_count } else if phrase.size <= 5 { 2 } else { 3 }
+}
+
+// Returns short forms for a phrase of words, the best first.
+fn ideas(phrase: Str) -> List<Text> {
+  parts = phrase.words().map(word => words.key(word.char_list()).char_list())
+  last = parts[parts.size - 1]
+  lead = parts[..parts.size - 1].map(part => part[0])
+
+  // Each word but the last gives its initial, and the last gives as many letters as it takes.
+  consonants = skeleton(last)
+  fewest = usual_size(phrase.char_list()) - lead.size
+  var endings = List<List<Char>>()
+  for size in fewest..fewest + 3 {
+    endings.push(consonants.first_items(size))
+    if size > 1 {
+      endings.push(consonants.first_items(size - 1) + last[1..].last_items(1))
+    }
+
+    endings.push(last.first_items(size))
+  }
+
+  forms = endings.map(ending => Text.from_chars(lead) + Text.from_chars(ending))
+  numbered = List.filled_by(98, index => "{forms[0]}{index + 2}")
+  forms.filter(form => form.char_count() > 1) + numbered
+}
+
+// The first letter and the consonants after it, with none twice in a row.
+fn skeleton(word: [Char]) -> List<Char> {
+  var letters = word[..1] + word[1..].filter(char => char is not 'a' | 'e' | 'i' | 'o' | 'u')
+  letters.dedup()
+  letters
+}
