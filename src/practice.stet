@@ -1,6 +1,7 @@
 // One try at keeping up with a talk. It keeps a clock of its own, which the caller moves on.
 import ./book { Book }
 import ./editor { Editor }
+import ./pace { Pace }
 import ./score { Caption, Gauges, Match }
 import ./speech { Cue, Speed }
 import ./talk { Talk }
@@ -15,8 +16,8 @@ pub type Keystroke = char(Char) | backspace | delete_word
 
 pub type Fate = caught | dropped | waiting
 
-// A caption, and where its word ends in the editor.
-type Typed { caption: Caption, end: Size }
+// A caption, where its word ends in the editor, and how long it took if she typed it in full.
+type Typed { caption: Caption, end: Size, took: Duration? }
 
 pub type Practice {
   pub readonly cues: Frozen<List<Cue>>,
@@ -25,6 +26,8 @@ pub type Practice {
   pub readonly clock: Duration = -countdown,
   pub readonly keys_pressed: Size = 0,
   last_key_at: Duration = -countdown,
+  // When she typed the first letter of the word that she's on.
+  word_begun_at: Duration? = none,
   typed: List<Typed> = [],
   matches: List<Match> = [],
 }
@@ -44,8 +47,13 @@ pub fn Practice.press(edit self, key: Keystroke, book: Book) {
   @last_key_at = @clock
   match key {
     :char(char) => {
+      is_between_words = words.last_word_start(@editor.chars) == @editor.chars.size
       @editor.press(char, book)
-      if not is_word_char(char) { @rescore(@editor.chars.size) }
+      if not is_word_char(char) {
+        @rescore(@editor.chars.size)
+      } else if is_between_words {
+        @word_begun_at = @clock
+      }
     }
     :backspace => @rescore(@editor.backspace())
     :delete_word => {
@@ -71,10 +79,17 @@ fn Practice.rescore(edit self, unchanged: Size) {
   for span in words.spans(rest) {
     key = words.key(rest[span.start..span.end])
     if span.end < rest.size and not key.is_empty() {
-      @typed.push(Typed { caption: Caption { key, at: @last_key_at }, end: scanned + span.end })
+      begun_at = if @editor.has_just_expanded() { none } else { @word_begun_at }
+      took = begun_at.map(time => @last_key_at - time)
+      @typed.push(Typed {
+        caption: Caption { key, at: @last_key_at },
+        end: scanned + span.end,
+        took,
+      })
     }
   }
 
+  if words.last_word_start(rest) == rest.size { @word_begun_at = none }
   @matches = score.align(@cues.value, @typed.map(word => word.caption))
 }
 
@@ -90,3 +105,14 @@ pub fn Practice.fate(self, cue: Size) -> Fate {
 }
 
 pub fn Practice.is_visible(self, cue: Size) -> Bool { 0s <= @clock - @cues.value[cue].at < glimpse }
+
+// This goes by the words that she caught, since the others may be anything.
+pub fn Practice.pace(self) -> Pace {
+  var measured = Pace.new()
+  for pair in @matches {
+    word = @typed[pair.caption]
+    if word.took is some(time) { measured.record(word.caption.key, time) }
+  }
+
+  measured
+}

@@ -74,6 +74,16 @@ test "a last word with no space after it counts from when it was typed" {
   expect practice.fates() == [:caught, :caught] and practice.keys_pressed == 2
 }
 
+test "her pace counts corrections, but not waits, expansions or words that weren't said" {
+  var practice = started("cell membrane leak")
+  for keys in ["c", "m", " x", "x ", "l", "x<", "ea", "k "] {
+    practice.type_keys(keys)
+    practice.advance(1s)
+  }
+
+  expect practice.gauges().caught == 3 and practice.pace().usual_key_time() == 3s / 4
+}
+
 table Step | keys: Str {
   short    | "cm"
   letter   | "a"
