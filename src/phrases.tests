@@ -1,0 +1,26 @@
+import ./helpers { talk_of }
+
+fn repeats(transcript: Str) -> List<Text> {
+  repeated(talk_of(transcript)).map(phrase => "{phrase.text} {phrase.spans.size}")
+}
+
+test "words and phrases that are said twice are found" {
+  expect repeats("Red blood cells, red blood, cells once")
+    == ["red 2", "blood 2", "cells 2", "red blood 2"]
+}
+
+test "a phrase doesn't cross punctuation or a paragraph" {
+  expect repeats("go on. go, on. go\n\non") == ["go 3", "on 3"]
+}
+
+test "a phrase that overlaps itself is counted once" {
+  expect repeats("ha ha ha") == ["ha 3"]
+  expect repeats("ha ha ha ha ha") == ["ha 5", "ha ha 2"]
+}
+
+test "a name keeps its capitals" { expect repeats("Golgi. Golgi") == ["Golgi 2"] }
+
+test "a phrase has six words at most" {
+  found = repeats("a b c d e f g. a b c d e f g")
+  expect found.has("b c d e f g 2") and not found.has("a b c d e f g 2")
+}
