@@ -2,6 +2,7 @@
 // so the caller says what time it is.
 import ./book { Book, Entry }
 import ./practice { Practice }
+import ./review { Review }
 import ./speech { Speed }
 import ./talk { Talk }
 
@@ -15,7 +16,7 @@ pub type Dialog = adding(Form) | deleting(Entry)
 
 pub data Browsing { selected: Size = 0, dialog: Dialog? = none }
 
-pub type Screen = home | live(Live) | list(Browsing)
+pub type Screen = home | live(Live) | review(Review) | list(Browsing)
 
 pub data App {
   title: Text,
@@ -43,6 +44,17 @@ pub fn App.slow_down(edit self) {
 
 pub fn App.start(edit self, now: Duration) {
   @screen = :live(Live { practice: Practice.new(@talk.value, @speed), last_tick: now })
+}
+
+pub fn App.finish_run(edit self) {
+  :live(live) = edit @screen else panic("a run is under way")
+  live.practice.finish(@book)
+  @screen = :review(Review.new(live.practice, @talk.value, @book))
+}
+
+pub fn App.go_home(edit self) {
+  @screen = :home
+  @problem.clear()
 }
 
 pub fn Live.tick(edit self, now: Duration) {

@@ -51,8 +51,9 @@ pub fn show(edit state: App) {
   }
 
   // It takes a key that typing doesn't use to leave, so that her last words can't act as commands.
-  if (live.is_paused or live.practice.is_over()) and ui.is_pressed(:tab, help: "finish") {
-    state.screen = :home
+  if (live.is_paused or live.practice.is_over())
+      and ui.is_pressed(:tab, help: "finish and review") {
+    state.finish_run()
   }
 }
 
@@ -70,7 +71,9 @@ fn speaker(talk: Talk, live: Live) -> List<Run> {
   practice = live.practice
   if live.is_paused { return [Run { text: "Paused.", style: look.warning }] }
   if practice.is_over() {
-    return [Run { text: "That's the end of the talk. Press Tab to finish.", style: look.accent }]
+    return [
+      Run { text: "That's the end of the talk. Press Tab for your review.", style: look.accent },
+    ]
   }
 
   cues = practice.cues.value

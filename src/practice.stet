@@ -106,6 +106,17 @@ pub fn Practice.fate(self, cue: Size) -> Fate {
 
 pub fn Practice.is_visible(self, cue: Size) -> Bool { 0s <= @clock - @cues.value[cue].at < glimpse }
 
+// How long after each word she caught it. It's none if she caught none.
+pub fn Practice.average_delay(self) -> Duration? {
+  if @matches.is_empty() { return none }
+  var total = 0s
+  for pair in @matches {
+    total += @typed[pair.caption].caption.at - @cues.value[pair.cue].at
+  }
+
+  total / @matches.size
+}
+
 // This goes by the words that she caught, since the others may be anything.
 pub fn Practice.pace(self) -> Pace {
   var measured = Pace.new()

@@ -5,6 +5,7 @@ import ./app { App }
 import ./list_view
 import ./live_view
 import ./look
+import ./review_view
 import ./score
 import ./speech
 
@@ -22,6 +23,7 @@ pub fn show(edit state: App, list_path: Path) {
     match state.screen {
       :home => home(edit state)
       :live(_) => live_view.show(edit state)
+      :review(_) => review_view.show(edit state, list_path)
       :list(_) => list_view.show(edit state, list_path)
     }
 

@@ -125,3 +125,56 @@ test "she's warned of a short form that is a word in this talk" {
   expect trainee.press("").contains("words in this talk: so ")
   expect trainee.press("a").count("a word in this talk") == 1
 }
+
+const lecture = "Cell membrane, cell membrane, cell membrane, cell membrane, membrane, membrane."
+
+// Lets the whole talk go by, and opens the review.
+fn Trainee.sit_out(edit self) -> Text {
+  _ = @press("\r")
+  _ = @wait(1h)
+  @press("\t")
+}
+
+// The screen with one space wherever it has several.
+fn squeezed(screen: Str) -> Text { screen.words().list().join(" ") }
+
+test "the review reports the run, even one that's cut short" {
+  var trainee = Trainee.new("Quite so, I think so too.", [("qt", "quite")])
+  _ = trainee.press("\r")
+  _ = trainee.wait(5500ms)
+  _ = trainee.press("qt I{escape}")
+  screen = squeezed(trainee.press("\t"))
+  expect screen.contains("Caught 2 (67%) Dropped 1 Average delay 1.9 s Keys pressed 4")
+  expect screen.contains("Your list saves 3 keys of the 26 in the whole talk.")
+  expect screen.contains("repeats nothing more")
+  expect trainee.press(" a\r{escape}").contains("Ready when you are")
+}
+
+test "the total is counted afresh for the proposals that are ticked" {
+  var trainee = Trainee.new(lecture)
+  screen = squeezed(trainee.sit_out())
+  expect screen.contains("[ ] cm cell membrane 4× 44 8.8 s")
+  expect screen.contains("[ ] mbr membrane 6× 10 2.0 s")
+
+  // With "cell membrane" left out, "membrane" helps in all six places.
+  expect trainee.press("{down} ").contains("The 1 that you've ticked would save 30 keys.")
+  expect trainee.press("a").contains("The 2 that you've ticked would save 54 keys.")
+  expect trainee.press("a").contains("The 0 that you've ticked would save 0 keys.")
+}
+
+test "only the ticked proposals are adopted, and the next review counts on them" {
+  var trainee = Trainee.new(lecture)
+  _ = trainee.sit_out()
+  _ = trainee.press("\r \r")
+  expect io.read_text("list") == "cm = cell membrane\n"
+  screen = squeezed(trainee.sit_out())
+  expect screen.contains("saves 44 keys") and screen.contains("mbr membrane 6× 10")
+}
+
+test "proposals that can't be saved aren't adopted" {
+  var trainee = Trainee.new(lecture)
+  _ = trainee.sit_out()
+  io.save("list", "mbr = member\n")
+  expect trainee.press("a\r").contains("Not saved") and not trainee.state.book.has("cm")
+  expect io.read_text("list") == "mbr = member\n"
+}

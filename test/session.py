@@ -9,7 +9,8 @@ program = Program("talk.txt", "--wpm", "600")
 program.press("", "Ready when you are")
 program.press("\r", "0 of 8")
 program.press("the cell membrane leaks a membrane heals ", "1 of 8 (13%)")
-program.press("\t", "Ready when you are")
+program.press("\t", "Caught 7")
+program.press("\x1b", "Ready when you are")
 program.quit()
 
 # The program's limits have to let it save in both places.

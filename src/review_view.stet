@@ -1,0 +1,88 @@
+// The screen after a run.
+import extra/term_ui as ui
+import extra/tui { Run, Style }
+import ./app { App }
+import ./list_file
+import ./list_view
+import ./look
+import ./review { Choice, Review }
+
+const columns = [
+  ui.TableColumn { title: "", width: :fixed(3) },
+  ui.TableColumn { title: "Short", width: :fixed(8) },
+  ui.TableColumn { title: "Stands for" },
+  ui.TableColumn { title: "Said", width: :fixed(6), align: :right },
+  ui.TableColumn { title: "Keys saved", width: :fixed(11), align: :right },
+  ui.TableColumn { title: "Time saved", width: :fixed(11), align: :right },
+]
+
+pub fn show(edit state: App, list_path: Path) {
+  :review(review) = edit state.screen else return
+  ui.panel("How you did", padding: (1, 0), () => results(review, state.talk.chars.size))
+  ui.panel("What cost you the most time", height: :fill, padding: (1, 0), () => {
+    if review.choices.is_empty() {
+      return ui.text("This talk repeats nothing more that's worth a short form.")
+    }
+
+    review.selected = ui.table_list(
+      "proposals",
+      columns,
+      review.choices.size,
+      review.selected,
+      (row, column) => cell(review.choices[row], column),
+    )
+
+    ui.label(
+      "Each row counts only what it adds to your list and the rows above.",
+      style: look.muted,
+    )
+    ui.label(
+      "The {review.ticked().size} that you've ticked would save {keys(review.saved_by_ticked)}.",
+      style: look.accent,
+    )
+
+    if ui.is_pressed(:char(' '), help: "tick") { review.toggle(state.talk.value, state.book) }
+    if ui.is_pressed(:char('a'), help: "all") { review.toggle_all(state.talk.value, state.book) }
+  })
+
+  ticked = review.ticked()
+  list_view.show_problem(state)
+  if not ticked.is_empty() and ui.is_pressed(:enter, help: "adopt") {
+    if list_view.try_change(edit state, () => list_file.add(list_path, ticked)) { state.go_home() }
+  }
+
+  if ui.is_pressed(:escape, help: "leave") { state.go_home() }
+}
+
+fn results(review: Review, talk_keys: Int) {
+  gauges = review.gauges
+  delay = if review.average_delay is some(time) { look.seconds(time) } else { "none" }
+  ui.styled_text([
+    Run {
+      text: "Caught {gauges.caught} ({look.percent(gauges.caught, gauges.settled())})",
+      style: look.good,
+    },
+    Run { text: "   Dropped {gauges.dropped}", style: look.bad },
+    Run { text: "   Average delay {delay}   Keys pressed {review.keys_pressed}" },
+  ])
+
+  saved = review.saved_already
+  effect = if saved < 0 { "adds {keys(-saved)} to" } else { "saves {keys(saved)} of" }
+  ui.text("Your list {effect} the {talk_keys.with_commas()} in the whole talk.")
+}
+
+fn cell(choice: Choice, column: Size) {
+  proposal = choice.proposal
+  (text, style) = match column {
+    0 => (if choice.is_ticked { "[x]" } else { "[ ]" }, Style {})
+    1 => (proposal.entry.short, look.strong)
+    2 => (proposal.entry.long, Style {})
+    3 => ("{proposal.times_said}×", Style {})
+    4 => (proposal.keys_saved.with_commas(), Style {})
+    else => (look.seconds(proposal.time_saved), Style {})
+  }
+
+  ui.label(text, style: style, align: columns[column].align)
+}
+
+fn keys(count: Int) -> Text { count.with_noun("key", "keys") }
