@@ -1,6 +1,7 @@
 // Which screen is showing, and how the trainee gets from one to another. There are no ports here,
 // so the caller says what time it is.
 import ./book { Book, Entry }
+import ./drill { Drill }
 import ./practice { Practice }
 import ./review { Review }
 import ./speech { Speed }
@@ -16,7 +17,7 @@ pub type Dialog = adding(Form) | deleting(Entry)
 
 pub data Browsing { selected: Size = 0, dialog: Dialog? = none }
 
-pub type Screen = home | live(Live) | review(Review) | list(Browsing)
+pub type Screen = home | live(Live) | review(Review) | drill(Drill) | list(Browsing)
 
 pub data App {
   title: Text,

@@ -3,6 +3,7 @@ import io
 import extra/term_ui as ui
 import ./app { App, Form }
 import ./book { Entry, Refusal }
+import ./drill { Drill }
 import ./list_file
 import ./look
 
@@ -63,7 +64,17 @@ pub fn show(edit state: App, list_path: Path) {
     }
   }
 
-  state.screen = if ui.is_pressed(:escape, help: "back") { :home } else { :list(browsing) }
+  state.screen = :list(browsing)
+  if entries.get(browsing.selected) is some(entry) {
+    if ui.is_pressed(:enter, help: "drill this one") { start_drill(edit state, [entry]) }
+    if ui.is_pressed(:char('d'), help: "drill all") { start_drill(edit state, entries) }
+  }
+
+  if ui.is_pressed(:escape, help: "back") { state.go_home() }
+}
+
+fn start_drill(edit state: App, entries: [Entry]) {
+  state.screen = :drill(Drill.new(entries, are_new: false, now: ui.elapsed()))
 }
 
 // Each dialog returns true when it closes.

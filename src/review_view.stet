@@ -2,6 +2,7 @@
 import extra/term_ui as ui
 import extra/tui { Run, Style }
 import ./app { App }
+import ./drill { Drill }
 import ./list_file
 import ./list_view
 import ./look
@@ -47,8 +48,10 @@ pub fn show(edit state: App, list_path: Path) {
 
   ticked = review.ticked()
   list_view.show_problem(state)
-  if not ticked.is_empty() and ui.is_pressed(:enter, help: "adopt") {
-    if list_view.try_change(edit state, () => list_file.add(list_path, ticked)) { state.go_home() }
+  if not ticked.is_empty() and ui.is_pressed(:enter, help: "adopt and drill") {
+    if list_view.try_change(edit state, () => list_file.add(list_path, ticked)) {
+      state.screen = :drill(Drill.new(ticked, are_new: true, now: ui.elapsed()))
+    }
   }
 
   if ui.is_pressed(:escape, help: "leave") { state.go_home() }

@@ -66,7 +66,7 @@ proof fn fit_in_talk(uses: [Use], size: Int) {
 }
 
 // Returns each place where the talk has this phrase as whole words.
-fn places(talk: Talk, phrase: Str) -> List<words.Span> {
+pub fn places(talk: Talk, phrase: Str) -> List<words.Span> {
   claim every span in result {
     words.stands_alone(talk.chars, span.start, span.end)
       and span.end < talk.chars.size

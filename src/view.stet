@@ -2,6 +2,7 @@
 import extra/term_ui as ui
 import extra/tui { Run }
 import ./app { App }
+import ./drill_view
 import ./list_view
 import ./live_view
 import ./look
@@ -24,6 +25,7 @@ pub fn show(edit state: App, list_path: Path) {
       :home => home(edit state)
       :live(_) => live_view.show(edit state)
       :review(_) => review_view.show(edit state, list_path)
+      :drill(_) => drill_view.show(edit state)
       :list(_) => list_view.show(edit state, list_path)
     }
 

@@ -165,7 +165,7 @@ test "the total is counted afresh for the proposals that are ticked" {
 test "only the ticked proposals are adopted, and the next review counts on them" {
   var trainee = Trainee.new(lecture)
   _ = trainee.sit_out()
-  _ = trainee.press("\r \r")
+  _ = trainee.press("\r \r{escape}")
   expect io.read_text("list") == "cm = cell membrane\n"
   screen = squeezed(trainee.sit_out())
   expect screen.contains("saves 44 keys") and screen.contains("mbr membrane 6× 10")
@@ -177,4 +177,52 @@ test "proposals that can't be saved aren't adopted" {
   io.save("list", "mbr = member\n")
   expect trainee.press("a\r").contains("Not saved") and not trainee.state.book.has("cm")
   expect io.read_text("list") == "mbr = member\n"
+}
+
+test "what she adopts is drilled, in the speaker's own words" {
+  var trainee =
+    Trainee.new("It is said that a very thin cell membrane leaks. Cell membrane! Cell membrane!")
+  _ = trainee.sit_out()
+  expect trainee.press(" \r").contains("Type cm, then Space.")
+  recall = trainee.press("cm ")
+  expect recall.contains("Yes: cm → cell membrane") and recall.contains("Type its short form")
+  expect trainee.press("cm ")
+    .contains("…said that a very thin cell membrane leaks. Cell membrane!…")
+  expect trainee.press("cell ").contains("No, it isn't cell.")
+  expect trainee.press("cm cm cm q\r").contains("All learned, with 1 miss.")
+  expect trainee.press(escape).contains("1 abbreviation")
+}
+
+test "her own abbreviations can be drilled, even ones that aren't in the talk" {
+  var trainee = Trainee.new("Quite so.", [("qs", "quite so"), ("bc", "because")])
+  expect trainee.press("ad").contains("Learned 0 of 2")
+  _ = trainee.press(escape)
+  screen = trainee.press("a{down}\r")
+  expect screen.contains("Learned 0 of 1") and screen.contains("because")
+  expect trainee.press("\t").contains("Type bc")
+}
+
+type Action = listed(u8) | type_short | type_word | pass_time | resize(u8, u8)
+type Actions = List<Action> where it.size <= 40
+
+test "no keys or sizes break a screen, and the list that she uses is the saved one" (
+  actions: Actions,
+) {
+  var trainee = Trainee.new(lecture, [("bc", "because")])
+  _ = if each(true, false) { trainee.sit_out() } else { trainee.press("") }
+  for action in actions {
+    match action {
+      :listed(choice) => {
+        events = trainee.session.active_events()
+        trainee.session.send_event(events[choice % events.size])
+      }
+      :type_short => trainee.session.send_keys("cm ")
+      :type_word => trainee.session.send_keys("membrane \x7f")
+      :pass_time => trainee.session.advance(4s)
+      :resize(columns, rows) => trainee.session.resize((Int(columns), Int(rows % 50)))
+    }
+
+    _ = trainee.press("")
+    expect trainee.state.book.entries() == list_file.load("list").entries()
+  }
 }

@@ -10,17 +10,16 @@ program.press("", "Ready when you are")
 program.press("\r", "0 of 8")
 program.press("the cell membrane leaks a membrane heals ", "1 of 8 (13%)")
 program.press("\t", "Caught 7")
-program.press("\x1b", "Ready when you are")
+program.press(" \r", "Type cm")
+program.press("cm cm cm ", "All learned")
+program.press("\x1b", "1 abbreviation")
 program.quit()
+assert Path(".local/share/keepup/abbreviations.txt").read_text() == "cm = cell membrane\n"
 
-# The program's limits have to let it save in both places.
-for options, path in [
-    ([], ".local/share/keepup/abbreviations.txt"),
-    (["--list", "mine.txt"], "mine.txt"),
-]:
-    program = Program("talk.txt", *options)
-    program.press("", "Ready when you are")
-    program.press("aabc\rbecause\r", "x delete")
-    program.press("\x1b", "1 abbreviation")
-    program.quit()
-    assert Path(path).read_text() == "bc = because\n"
+# The program's limits have to let it save a list that's elsewhere too.
+program = Program("talk.txt", "--list", "mine.txt")
+program.press("", "0 abbreviations")
+program.press("aabc\rbecause\r", "x delete")
+program.press("\x1b", "1 abbreviation")
+program.quit()
+assert Path("mine.txt").read_text() == "bc = because\n"
