@@ -39,15 +39,25 @@ pub fn advise(talk: Talk, book: Book, pace: Pace) -> Advice {
   candidates =
     phrases.repeated(talk).filter(phrase => not known.has(words.fold(phrase.text.char_list())))
 
-  var proposals = List<Proposal>(), grown = book
+  var proposals = List<Proposal>(), grown = book, plan = savings.plan(talk, book)
   while proposals.size < max_proposals {
     invariant is_extended(grown, book, proposals)
+    invariant every proposal in proposals { not book.has(proposal.entry.short) }
+    invariant plan.keys_saved() == savings.keys_saved(talk, grown)
     invariant proposals.sum(proposal => proposal.keys_saved)
-      == savings.keys_saved(talk, grown) - savings.keys_saved(talk, book)
+      == plan.keys_saved() - savings.keys_saved(talk, book)
 
-    (proposal, next) = best_addition(talk, grown, pace, candidates) else break
-    proposals.push(proposal)
-    grown = next
+    // An estimate picks the phrase, but what's claimed for it is counted over the whole talk.
+    (phrase, entry) = most_promising(candidates, talk, grown, plan.uses, pace) else break
+    var next = grown
+    next.add(entry) catch _ { panic("an invented short form is free") }
+    next_plan = savings.plan(talk, next)
+    keys_saved = next_plan.keys_saved() - plan.keys_saved()
+    if keys_saved <= 0 { panic("an estimate is never more than the real saving") }
+
+    time_saved = pace.key_time(phrase.keys) * keys_saved
+    proposals.push(Proposal { entry, times_said: phrase.spans.size, keys_saved, time_saved })
+    (grown, plan) = (next, next_plan)
   }
 
   Advice { proposals, book: grown }
@@ -62,13 +72,20 @@ spec fn is_extended(grown: Book, book: Book, proposals: [Proposal]) -> Bool {
     }
 }
 
-// Returns the next proposal, and the list with it added. An estimate picks the phrase, but what's
-// claimed for it is counted over the whole talk.
-fn best_addition(talk: Talk, book: Book, pace: Pace, candidates: [Phrase]) -> (Proposal, Book)? {
-  uses = savings.plan(talk, book).uses
+fn most_promising(
+  candidates: [Phrase],
+  talk: Talk,
+  book: Book,
+  uses: [Use],
+  pace: Pace,
+) -> (Phrase, Entry)? {
+  claim if result is some((_, entry)) {
+    not book.has(entry.short) and every word in talk.words { word.key != entry.short }
+  }
+
   var ranked = List<(Duration, Int, Size)>()
   for index, phrase in candidates {
-    if estimate(talk, phrase, uses) is some(keys) {
+    if estimate(phrase, shorts.usual_size(phrase.text.char_list()), uses) is some(keys) {
       ranked.push((pace.key_time(phrase.keys) * keys, keys, index))
     }
   }
@@ -77,29 +94,23 @@ fn best_addition(talk: Talk, book: Book, pace: Pace, candidates: [Phrase]) -> (P
   for (_, _, index) in ranked {
     phrase = candidates[index]
     entry = shorts.invent(phrase.text, talk, book) else continue
-    var next = book
-    next.add(entry) catch _ { panic("an invented short form is free") }
-    keys_saved = savings.keys_saved(talk, next) - savings.keys_saved(talk, book)
-    if keys_saved > 0 {
-      time_saved = pace.key_time(phrase.keys) * keys_saved
-      return (Proposal { entry, times_said: phrase.spans.size, keys_saved, time_saved }, next)
-    }
+    if estimate(phrase, entry.short.char_count(), uses) is not none { return (phrase, entry) }
   }
 
   none
 }
 
-// The keys that abbreviating the phrase would save, less those that the uses it displaces are
+// The keys that a short form for the phrase would save, less those that the uses it displaces are
 // saving now. It's none unless that would help in two places.
-fn estimate(talk: Talk, phrase: Phrase, uses: [Use]) -> Int? {
-  first = phrase.spans[0]
-  each_time = first.end - first.start - shorts.usual_size(talk.chars[first.start..first.end])
-  gains = phrase.spans.map(span => each_time - displaced(span, uses)).filter(gain => gain > 0)
+fn estimate(phrase: Phrase, short_size: Int, uses: [Use]) -> Int? {
+  gains = phrase.spans
+    .map(span => span.end - span.start - short_size - displaced(span, uses))
+    .filter(gain => gain > 0)
   if gains.size >= 2 { gains.sum() } else { none }
 }
 
 fn displaced(span: Span, uses: [Use]) -> Int {
   first = uses.partition_point(use => use.end < span.start)
   end = uses.partition_point(use => use.start <= span.end)
-  uses[first..end].sum(use => use.keys_saved())
+  uses[first..end].sum(use => use.gain())
 }

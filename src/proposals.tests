@@ -85,3 +85,15 @@ test "no proposal clashes, and each claims what it adds to those before it" (
     expect proposal.time_saved == 200ms * proposal.keys_saved
   }
 }
+
+test "a phrase isn't proposed if it would only bring back the Backspaces that hers avoids" {
+  hers = [("so", "someone"), ("sosoitt", "so, so, it")]
+  expect advice_for("so, so, it was. so, so, it was.", hers).is_empty()
+}
+
+test "any text that's said twice can be reviewed" (text: Text) {
+  talk = Talk.parse("{text} {text}") else return
+  for proposal in advise(talk, Book.new(), Pace.new()).proposals {
+    expect savings.places(talk, proposal.entry.long).size >= 2
+  }
+}

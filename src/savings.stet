@@ -4,11 +4,14 @@ import ./book { Book }
 import ./talk { Talk }
 import ./words { is_word_char }
 
-// Typing `short` in place of the talk's characters from `start` up to `end`.
-pub data Use { start: Size, end: Size, short: Text } where start < end
+// Typing `short` in place of the talk's characters from `start` up to `end`. `undos_avoided` counts
+// the words there that are also short forms.
+pub data Use { start: Size, end: Size, short: Text, undos_avoided: Size } where start < end
 
 // The key that ends the word is pressed either way, so it isn't counted.
 pub fn Use.keys_saved(self) -> Int { @end - @start - @short.char_count() }
+
+pub fn Use.gain(self) -> Int { @keys_saved() + @undos_avoided }
 
 // `undos` counts the words that are typed by hand but are also short forms. Each costs a Backspace.
 pub data Plan { uses: List<Use>, undos: Size }
@@ -35,18 +38,19 @@ pub fn plan(talk: Talk, book: Book) -> Plan {
   claim every use in result.uses { works(use, talk.chars, book) }
   claim are_apart(result.uses)
 
-  var possible = List<Use>(), clashes = List<Size>()
+  clashes = book.long_forms.keys().flat_map(short => copy talk.starts_of(short)).sorted()
+  var possible = List<Use>()
   for short, long in book.long_forms {
     invariant every use in possible { works(use, talk.chars, book) }
 
-    possible.append(places(talk, long).map(span => Use { start: span.start, end: span.end, short }))
-    clashes.extend(talk.starts_of(short))
+    possible.append(places(talk, long).map(span => {
+      Use { start: span.start, end: span.end, short, undos_avoided: count_inside(span, clashes) }
+    }))
   }
 
-  clashes.sort()
   possible.sort_by_int(use => use.start)
-  uses = choose(possible, possible.map(use => use.keys_saved() + count_inside(use, clashes)))
-  Plan { uses, undos: clashes.size - uses.sum(use => count_inside(use, clashes)) }
+  uses = choose(possible)
+  Plan { uses, undos: clashes.size - uses.sum(use => use.undos_avoided) }
 }
 
 // However its phrases overlap, a list never saves more keys than the talk has.
@@ -87,20 +91,20 @@ pub fn places(talk: Talk, phrase: Str) -> List<words.Span> {
   })
 }
 
-fn count_inside(use: Use, positions: [Size]) -> Int {
-  positions.partition_point(at => at < use.end) - positions.partition_point(at => at < use.start)
+fn count_inside(span: words.Span, positions: [Size]) -> Int {
+  positions.partition_point(at => at < span.end) - positions.partition_point(at => at < span.start)
 }
 
 // Picks the uses that gain the most without overlapping, from ones that are in order of their
 // start.
-fn choose(possible: [Use], gains: [Int]) -> List<Use> {
+fn choose(possible: [Use]) -> List<Use> {
   claim are_apart(result) and every use in result { possible.has(use) }
 
   // `best[i]` is the most that can be gained from `possible[i..]`.
   var best = List.filled(possible.size + 1, 0)
   for i, use in reverse possible {
     next = possible.partition_point(other => other.start <= use.end)
-    best[i] = max(best[i + 1], gains[i] + best[next])
+    best[i] = max(best[i + 1], use.gain() + best[next])
   }
 
   var chosen = List<Use>(), free_from = 0
