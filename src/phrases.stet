@@ -51,9 +51,34 @@ fn without_overlaps(spans: [Span]) -> List<Span> {
   kept
 }
 
-// A name keeps its capitals, and a word that only has one at the start of a sentence loses it.
+// The spelling with the fewest capitals, less one that's only there to start a sentence.
 fn plainest_spelling(talk: Talk, spans: [Span]) -> Text {
-  capitals =
-    spans.map(span => talk.chars[span.start..span.end].count(char => unicode.is_upper(char)))
-  talk.text(spans[capitals.find_min_by(count => count) else panic("a phrase is said somewhere")])
+  plainest = spans.min_by(span => capitals(talk.chars[span.start..span.end]))
+    else panic("a phrase is said somewhere")
+  var letters = copy talk.chars[plainest.start..plainest.end]
+  first_word = letters[..letters.find(' ') else letters.size]
+
+  // The small form of Turkish İ is a different letter when it's compared.
+  small = unicode.lower_char(letters[0])
+  has_capital = small != letters[0] and words.fold_char(small) == words.fold_char(letters[0])
+  if has_capital and starts_sentence(talk, plainest.start) and not is_name(talk, first_word) {
+    letters[0] = small
+  }
+
+  Text.from_chars(letters)
+}
+
+fn capitals(chars: [Char]) -> Int { chars.count(char => unicode.is_upper(char)) }
+
+// Such as "DNA", "I", or a word that has a capital in the middle of a sentence.
+fn is_name(talk: Talk, word: [Char]) -> Bool {
+  spelling = words.fold(word)
+  if capitals(word) > 1 or spelling.cut('\'').0 == "i" { return true }
+  talk.starts_of(spelling)
+    .any(at => unicode.is_upper(talk.chars[at]) and not starts_sentence(talk, at))
+}
+
+fn starts_sentence(talk: Talk, at: Size) -> Bool {
+  previous = talk.chars[..at].find_last_where(char => words.is_alphanumeric(char)) else return true
+  talk.chars[previous..at].any(char => char is '.' | '?' | '!' | ':' | '\n')
 }

@@ -18,7 +18,15 @@ test "a phrase that overlaps itself is counted once" {
   expect repeats("ha ha ha ha ha") == ["ha 5", "ha ha 2"]
 }
 
-test "a name keeps its capitals" { expect repeats("Golgi. Golgi") == ["Golgi 2"] }
+test "a name keeps its capitals" {
+  expect repeats("Golgi. Ask Golgi") == ["Golgi 2"]
+  expect repeats("DNA. DNA. I'm. I'm") == ["DNA 2", "I'm 2"]
+}
+
+test "a capital that only starts a sentence is dropped" {
+  expect repeats("In short. (In short)").has("in short 2")
+  expect repeats("İzmir. İzmir") == ["İzmir 2"]
+}
 
 test "a phrase has six words at most" {
   found = repeats("a b c d e f g. a b c d e f g")
