@@ -113,3 +113,17 @@ test "whatever she types, the words that are scored are those on the screen" (st
     expect gauges.dropped == practice.fates().count(fate => fate is :dropped)
   }
 }
+
+const sample: [u8] = embed "../talks/cells.txt"
+
+test "someone who types each word of the sample as it's said drops none, and has no delay" {
+  talk = talk_of(sample.utf8_lossy())
+  var practice = Practice.new(talk, each(60, 250))
+  for index in 0..talk.words.size {
+    practice.advance(practice.cues.value[index].at - practice.clock)
+    for char in talk.punctuated(index).chars { practice.press(:char(char), Book.new()) }
+    expect practice.gauges() == Gauges { caught: index + 1, dropped: 0, waiting: 0, delay: 0s }
+  }
+
+  expect practice.is_over() and practice.average_delay() == 0s
+}
