@@ -12,3 +12,32 @@ The brief leaves these open. Each has the answer that the program gives today.
 3. If I'm told that I'd save so many keys, I really can type the talk in that many fewer. Phrases that overlap aren't both counted.
 4. Each word that's spoken is caught, dropped or still waiting, and only one of those. I'm credited only for words that I typed, in order and in time.
 5. An abbreviation that I've saved is never lost or replaced unless I delete it.
+
+## Other rules
+**Words**
+- A word is letters and digits, with any apostrophes, hyphens and underscores that touch them. So a short form doesn't expand in `cm's`, `x-cm` or `'cm'`.
+- Scoring ignores capitals, punctuation and those joining marks. "Dont" catches "don't", but "x ray" doesn't catch "x-ray".
+- In a transcript, a blank line ends a paragraph, and `--` is a dash. Speakers' names and timestamps are spoken like any other words.
+
+**A run**
+- It starts after a count of three. A burst ends at punctuation, or after eight words, or after four if the next is a word such as "because".
+- A word counts when it's ended. It's dropped once a later word is caught, or ten seconds after it's said. Extra words cost nothing.
+- The delay is the age of the oldest word that's still waiting. Words that are still waiting when a run is cut short count neither way.
+- A faded word leaves `·` if it was caught, `×` if it was dropped and `_` if it's waiting.
+- Pasted text is ignored. Scores and drill progress aren't saved.
+
+**Abbreviations**
+- A short form is letters and digits, and matches with or without capitals. A capital first letter carries over to the expansion.
+- A short form that's also a word of the talk costs a Backspace there, which is taken off the savings.
+- An abbreviation that stands for no word at all, such as an arrow, expands but isn't counted in the savings.
+- A change takes effect only once it's saved. A list file with a mistake is reported by line, and is never written over.
+
+**Proposals**
+- There are at most twelve. Each has one to six words with no punctuation between them, helps in at least two places, and saves at least two keys over typing it in full.
+- They're ranked by keys saved times her time per key in those words. That's measured on the words that she caught and typed in full, and is 200 ms if there are none.
+- A row counts only what it adds to her list and the rows above. The total for the ticked rows is counted afresh, so it may differ from their sum.
+
+**The drill**
+- A card that's just been adopted shows its answer the first time. A wrong answer, or asking to see it, starts the card over.
+
+**Exit codes** are 0 after `q`, 130 after Ctrl-C, 1 if a file or the terminal can't be used, and 2 for a wrong option.
