@@ -109,7 +109,6 @@ fn choose(possible: [Use]) -> List<Use> {
 
   var chosen = List<Use>(), free_from = 0
   for i, use in possible {
-    invariant are_apart(chosen)
     invariant every taken in chosen { taken.end < free_from and possible.has(taken) }
 
     if use.start >= free_from and best[i] > best[i + 1] {

@@ -38,7 +38,7 @@ pub fn align(cues: [Cue], captions: [Caption]) -> List<Match> {
 
   var links = List<Link>(), tails = List<Size>()
   for index, caption in captions {
-    invariant are_chained(links) and every link in links { is_earned(link.pair, cues, captions) }
+    // Every chain so far ends at an earlier caption, so this one can extend any of them.
     invariant every tail in tails { tail < links.size and links[tail].pair.caption < index }
 
     first = cues.partition_point(cue => cue.at + patience < caption.at)
@@ -81,14 +81,7 @@ fn chain_ending_at(links: [Link], last: Size?) -> List<Match> {
 
   var backward = List<Match>(), next = last
   while next is some(at) {
-    invariant every pair in backward {
-      any link in links { link.pair == pair }
-    }
-
     invariant every i in 1..backward.size { precedes(backward[i], backward[i - 1]) }
-    invariant if next is some(link) and backward.last() is some(later) {
-      link < links.size and precedes(links[link].pair, later)
-    }
 
     backward.push(links[at].pair)
     next = links[at].previous

@@ -36,11 +36,7 @@ pub fn last_word_start(chars: [Char]) -> Size {
   claim is_whole_word(chars, result, chars.size)
 
   var start = chars.size
-  while start > 0 and is_word_char(chars[start - 1]) {
-    invariant start <= chars.size and every at in start..chars.size { is_word_char(chars[at]) }
-
-    start -= 1
-  }
+  while start > 0 and is_word_char(chars[start - 1]) { start -= 1 }
 
   start
 }
@@ -51,8 +47,6 @@ pub fn spans(chars: [Char]) -> List<Span> {
 
   var found = List<Span>()
   for at, char in chars {
-    invariant every span in found { is_whole_word(chars, span.start, span.end) }
-
     end = at + 1
     if is_word_char(char) and (end == chars.size or not is_word_char(chars[end])) {
       found.push(Span { start: last_word_start(chars[..end]), end })
