@@ -97,3 +97,55 @@ test "any text that's said twice can be reviewed" (text: Text) {
     expect savings.places(talk, proposal.entry.long).size >= 2
   }
 }
+
+const two_phrases = "Active transport, for example. Active transport, for example. For example."
+
+test "a phrase whose initials are an everyday word is ranked by the short form that it gets" {
+  expect advice_for(two_phrases) == ["fe = for example, 27", "atr = active transport, 26"]
+  expect advice_for("in the, ".repeat(4) + "that, ".repeat(7))
+    == ["th = that, 14", "ith = in the, 12"]
+}
+
+test "a phrase moves down if her list or the talk has its initials" {
+  transcript = "Cell membrane, cell membrane. Glycolysis, glycolysis, glycolysis."
+  expect advice_for(transcript) == ["cm = cell membrane, 22", "gly = glycolysis, 21"]
+
+  moved: List<Text> = ["gly = glycolysis, 21", "cmb = cell membrane, 20"]
+  expect advice_for(transcript, [("cm", "centimetre")]) == moved
+  expect advice_for(transcript + " Five cm.") == moved
+}
+
+test "a phrase moves down if a row above takes its initials" {
+  expect advice_for("cell membrane, cubic metre, ".repeat(3) + "organism, ".repeat(5))
+    == ["cm = cell membrane, 33", "org = organism, 25", "cmt = cubic metre, 24"]
+}
+
+test "the last row of a full table goes to the phrase that saves more" {
+  terms = "photosynthesis, respiration, chloroplast, glycolysis, nucleotide, ribosomes, "
+    + "chromosome, fermentation, evolution, organism, homeostasis, "
+  rows = advice_for(terms.repeat(6) + two_phrases)
+  expect rows.size == 12 and rows[10..] == ["org = organism, 30", "fe = for example, 27"]
+  expect not rows.any(row => row.contains("transport"))
+}
+
+test "a word moves up if its short form has fewer letters than usual" {
+  expect advice_for("rhythm, ".repeat(5) + "people, ".repeat(4))
+    == ["pl = people, 16", "rhy = rhythm, 15"]
+}
+
+test "a phrase moves up if it spares her a Backspace" {
+  expect advice_for("organism, organism, so long, so long", [("so", "someone")])
+    == ["sl = so long, 12", "org = organism, 10"]
+}
+
+test "of two that save the same time, more keys come first, then fewer words, then the earlier" {
+  var pace = Pace.new()
+  pace.record("rhythm", 1800ms)
+  pace.record("ribosomes", 450ms)
+  pace.record("of", 1150ms)
+  rows = advise(talk_of("rhythm, ribosomes, ".repeat(2)), Book.new(), pace).proposals
+  expect rows.map(row => (row.keys_saved, row.time_saved)) == [(12, 1500ms), (6, 1500ms)]
+
+  expect advice_for("so long, organism, molecule, ".repeat(2))
+    == ["org = organism, 10", "mlc = molecule, 10", "sl = so long, 10"]
+}
