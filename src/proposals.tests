@@ -149,3 +149,99 @@ test "of two that save the same time, more keys come first, then fewer words, th
   expect advice_for("so long, organism, molecule, ".repeat(2))
     == ["org = organism, 10", "mlc = molecule, 10", "sl = so long, 10"]
 }
+
+// Many of these save about the same. Some share initials or words, or have them as a word.
+table Term         | text: Str {
+  cell_membrane    | "cell membrane"
+  cubic_metre      | "cubic metre"
+  membrane         | "membrane"
+  active_transport | "active transport"
+  for_example      | "for example"
+  so_long          | "so long"
+  cm               | "cm"
+  that             | "that"
+  people           | "people"
+  rhythm           | "rhythm"
+  organism         | "organism"
+  organelle        | "organelle"
+  glycolysis       | "glycolysis"
+  ribosomes        | "ribosomes"
+  evolution        | "evolution"
+  chromosome       | "chromosome"
+  nucleotide       | "nucleotide"
+}
+
+table Taken {
+  cm
+  fe
+  org
+  so
+  that
+}
+
+type Times = Int where 0 <= it <= 5
+type Tenths = Int where 0 <= it <= 40
+
+// How often a talk says each term, her list, and the terms that she has typed.
+data Sitting { times: [Times; 17], hers: List<(Taken, Term?)>, typed: List<(Term, Tenths)> }
+
+fn Sitting.talk(self) -> Talk {
+  // Drawn numbers lean toward 0, which here is twice, so that the table is often full.
+  var transcript = "Well, "
+  for index, term in Term.all {
+    transcript.add("{term.text}, ".repeat((@times[index] + 2) % 6))
+  }
+
+  talk_of(transcript)
+}
+
+fn Sitting.book(self) -> Book {
+  var book = Book.new()
+  for (short, term) in @hers {
+    if not book.has(short.name) { book.add(Entry.new(short.name, term?.text else "unsaid")) }
+  }
+
+  book
+}
+
+fn Sitting.pace(self) -> Pace {
+  var pace = Pace.new()
+  for (term, tenths) in @typed {
+    for word in term.text.words() { pace.record(word, 100ms * tenths) }
+  }
+
+  pace
+}
+
+fn overlaps_any(talk: Talk, phrase: Str, book: Book) -> Bool {
+  others = book.entries().flat_map(entry => savings.places(talk, entry.long))
+  savings.places(talk, phrase)
+    .any(span => others.any(other => span.start < other.end and other.start < span.end))
+}
+
+// The time and keys that each phrase would show as the next row, if it overlaps nothing in `book`.
+fn rivals(talk: Talk, book: Book, pace: Pace) -> List<(Duration, Int)> {
+  before = savings.keys_saved(talk, book)
+  var found = List<(Duration, Int)>()
+  for phrase in phrases.repeated(talk) {
+    if overlaps_any(talk, phrase.text, book) { continue }
+    var grown = copy book
+    grown.add(shorts.invent(phrase.text, talk, book) else continue)
+    keys = savings.keys_saved(talk, grown) - before
+    found.push((pace.key_time(phrase.keys) * keys, keys))
+  }
+
+  found
+}
+
+test "no phrase that overlaps nothing would save more in a row's place" (sitting: Sitting) {
+  (talk, pace) = (sitting.talk(), sitting.pace())
+  var book = sitting.book()
+  rows = advise(talk, book, pace).proposals
+  for row in rows {
+    for rival in rivals(talk, book, pace) { expect rival <= (row.time_saved, row.keys_saved) }
+    book.add(row.entry)
+  }
+
+  expect rows.size == 12 or rivals(talk, book, pace).is_empty()
+}
