@@ -5,6 +5,7 @@ The brief leaves these open. Each has the answer that the program gives today.
 - **Is "the time that a phrase costs" for the whole talk, or the part that she heard?** The whole talk, at the pace that she typed it, so that a short try at a long lecture still gives useful proposals.
 - **May her own abbreviation be a word of the talk?** The brief forbids that only for proposals. Hers is accepted with a warning, since a list outlives any one talk.
 - **Is Shift a keystroke?** No. A character is one key, and capitals don't affect the score.
+- **Do two rows that both show "5.2 s" save the same time?** Only if they do before rounding. So the one with fewer keys can come first, if it saves a few hundredths more.
 
 ## Rules that must always hold
 1. A short form that's proposed to me is never one that I have, one that's proposed beside it, or a word in the talk.
@@ -34,7 +35,8 @@ The brief leaves these open. Each has the answer that the program gives today.
 
 **Proposals**
 - There are at most twelve. Each has one to six words with no punctuation between them, helps in at least two places, and saves at least two keys over typing it in full.
-- They're ranked by keys saved times her time per key in those words. That's measured on the words that she caught and typed in full, and is 200 ms if there are none.
+- The time that one saves is its keys saved times her time per key in those words. That's measured on the words that she caught and typed in full, and is 200 ms if there are none.
+- Each row is the one that saves the most time, with the short form that it really gets and any Backspaces that it spares her. Ties go to more keys, then to fewer words, and then to the order in which the phrases were found. README.md says how overlaps are weighed.
 - A row counts only what it adds to her list and the rows above. The total for the ticked rows is counted afresh, so it may differ from their sum.
 
 **The drill**

@@ -16,6 +16,10 @@ pub data Proposal { entry: Entry, times_said: Size, keys_saved: Int, time_saved:
 // `book` is her list as it would be with all of the proposals.
 pub data Advice { proposals: List<Proposal>, book: Book }
 
+// `entry` is what the phrase would get as the next row, if it can have a short form at all. `undos`
+// counts its words that are also her short forms, each of which costs a Backspace by hand.
+data Candidate { phrase: Phrase, entry: Entry?, undos: Int, key_time: Duration }
+
 pub fn advise(talk: Talk, book: Book, pace: Pace) -> Advice {
   spec proposed = result.proposals
 
@@ -35,29 +39,29 @@ pub fn advise(talk: Talk, book: Book, pace: Pace) -> Advice {
     == savings.keys_saved(talk, result.book) - savings.keys_saved(talk, book)
   claim is_extended(result.book, book, proposed)
 
-  known = Set.of(book.entries().map(entry => words.fold(entry.long.char_list())))
-  candidates =
-    phrases.repeated(talk).filter(phrase => not known.has(words.fold(phrase.text.char_list())))
-
+  var candidates = candidates_in(talk, book, pace)
   var proposals = List<Proposal>(), grown = book, plan = savings.plan(talk, book)
   while proposals.size < max_proposals {
     invariant is_extended(grown, book, proposals)
     invariant every proposal in proposals { not book.has(proposal.entry.short) }
+    invariant every candidate in candidates { is_new(candidate.entry, talk, grown) }
     invariant plan.keys_saved() == savings.keys_saved(talk, grown)
     invariant proposals.sum(proposal => proposal.keys_saved)
       == plan.keys_saved() - savings.keys_saved(talk, book)
 
     // An estimate picks the phrase, but what's claimed for it is counted over the whole talk.
-    (phrase, entry) = most_promising(candidates, talk, grown, plan.uses, pace) else break
+    best = candidates[most_promising(candidates, plan.uses) else break]
+    entry = best.entry else panic("only a short form can save keys")
     var next = grown
     next.add(entry) catch _ { panic("an invented short form is free") }
     next_plan = savings.plan(talk, next)
     keys_saved = next_plan.keys_saved() - plan.keys_saved()
     if keys_saved <= 0 { panic("an estimate is never more than the real saving") }
 
-    time_saved = pace.key_time(phrase.keys) * keys_saved
-    proposals.push(Proposal { entry, times_said: phrase.spans.size, keys_saved, time_saved })
+    time_saved = best.key_time * keys_saved
+    proposals.push(Proposal { entry, times_said: best.phrase.spans.size, keys_saved, time_saved })
     (grown, plan) = (next, next_plan)
+    replace_taken(edit candidates, talk, grown)
   }
 
   Advice { proposals, book: grown }
@@ -72,39 +76,57 @@ spec fn is_extended(grown: Book, book: Book, proposals: [Proposal]) -> Bool {
     }
 }
 
-fn most_promising(
-  candidates: [Phrase],
-  talk: Talk,
-  book: Book,
-  uses: [Use],
-  pace: Pace,
-) -> (Phrase, Entry)? {
-  claim if result is some((_, entry)) {
-    not book.has(entry.short) and every word in talk.words { word.key != entry.short }
+spec fn is_new(entry: Entry?, talk: Talk, book: Book) -> Bool {
+  if entry is some(made) {
+    not book.has(made.short) and every word in talk.words { word.key != made.short }
   }
-
-  var ranked = List<(Duration, Int, Size)>()
-  for index, phrase in candidates {
-    if estimate(phrase, shorts.usual_size(phrase.text.char_list()), uses) is some(keys) {
-      ranked.push((pace.key_time(phrase.keys) * keys, keys, index))
-    }
-  }
-
-  ranked.sort_by(((time, keys, _)) => (-time, -keys))
-  for (_, _, index) in ranked {
-    phrase = candidates[index]
-    entry = shorts.invent(phrase.text, talk, book) else continue
-    if estimate(phrase, entry.short.char_count(), uses) is not none { return (phrase, entry) }
-  }
-
-  none
 }
 
-// The keys that a short form for the phrase would save, less those that the uses it displaces are
-// saving now. It's none unless that would help in two places.
-fn estimate(phrase: Phrase, short_size: Int, uses: [Use]) -> Int? {
-  gains = phrase.spans
-    .map(span => span.end - span.start - short_size - displaced(span, uses))
+// The repeated phrases that she doesn't have yet.
+fn candidates_in(talk: Talk, book: Book, pace: Pace) -> List<Candidate> {
+  claim every candidate in result { is_new(candidate.entry, talk, book) }
+
+  known = Set.of(book.entries().map(entry => words.fold(entry.long.char_list())))
+  var candidates = List<Candidate>()
+  for phrase in take phrases.repeated(talk) {
+    spelling = words.fold(phrase.text.char_list())
+    if known.has(spelling) { continue }
+    entry = shorts.invent(phrase.text, talk, book)
+    undos = spelling.words().filter(word => book.has(word)).size
+    key_time = pace.key_time(phrase.keys)
+    candidates.push(Candidate { phrase, entry, undos, key_time })
+  }
+
+  candidates
+}
+
+// A phrase whose short form has just gone to a row gets another.
+fn replace_taken(edit candidates: [Candidate], talk: Talk, book: Book) {
+  for edit candidate in candidates {
+    if candidate.entry is some(entry) and book.has(entry.short) {
+      candidate.entry = shorts.invent(candidate.phrase.text, talk, book)
+    }
+  }
+}
+
+// Returns the index of the first one that would save the most time, and then the most keys.
+fn most_promising(candidates: [Candidate], uses: [Use]) -> Int? {
+  var best: Int? = none, most = (0s, 0)
+  for index, candidate in candidates {
+    keys = estimate(candidate, uses) else continue
+    worth = (candidate.key_time * keys, keys)
+    if best is none or worth > most { (best, most) = (index, worth) }
+  }
+
+  best
+}
+
+// The keys that its short form would save, less those that the uses it displaces are saving now.
+// That's exact if it displaces none. It's none unless the short form would help in two places.
+fn estimate(candidate: Candidate, uses: [Use]) -> Int? {
+  short_size = (try candidate.entry).short.char_count()
+  gains = candidate.phrase.spans
+    .map(span => span.end - span.start - short_size + candidate.undos - displaced(span, uses))
     .filter(gain => gain > 0)
   if gains.size >= 2 { gains.sum() } else { none }
 }

@@ -41,7 +41,7 @@ fn is_free(short: Str, talk: Talk, book: Book) -> Bool {
 }
 
 // How long the phrase's short form is if the first idea for it is free.
-pub fn usual_size(phrase: [Char]) -> Int {
+fn usual_size(phrase: [Char]) -> Int {
   word_count = phrase.count(char => char == ' ') + 1
   if word_count > 1 { word_count } else if phrase.size <= 5 { 2 } else { 3 }
 }
