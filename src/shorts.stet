@@ -7,7 +7,7 @@ import ./words
 const min_keys_saved = 2
 
 // This talk may not use these, but the next one will.
-const everyday_words = """
+const everyday_text = """
   ad ah am an as at ax be by do eh go ha he hi if in is it me mr ms my no of oh ok on or ox so to tv
   uh um up us we ace act add age ago aid aim air all and ant any arc are arm art ash ask ate bad bag
   ban bar bat bed bet bid big bin bit box boy bus but buy can cap car cat cry cup cut dam day did
@@ -21,23 +21,34 @@ const everyday_words = """
   them then they what when with
   """
 
+const everyday_words: Set<Text> = Set.of(everyday_text.words().map(word => "{word}"))
+
 // Returns none if the phrase is too short to be worth a short form, or all of its forms are taken.
 pub fn invent(phrase: Str, talk: Talk, book: Book) -> Entry? {
   claim if result is some(entry) {
     not book.has(entry.short) and every word in talk.words { word.key != entry.short }
   }
 
-  for short in ideas(phrase) {
-    entry = Entry.new(short, phrase) catch _ { panic("an idea is made of a phrase's letters") }
-    is_worthwhile = entry.short.char_count() + min_keys_saved <= phrase.char_count()
-    if is_worthwhile and is_free(entry.short, talk, book) { return entry }
+  forms = ideas(phrase)
+  for form in forms {
+    if form.char_count() > 1 and usable(form, phrase, talk, book) is some(entry) { return entry }
+  }
+
+  for number in 2..100 {
+    if usable("{forms[0]}{number}", phrase, talk, book) is some(entry) { return entry }
   }
 
   none
 }
 
+fn usable(short: Str, phrase: Str, talk: Talk, book: Book) -> Entry? {
+  entry = Entry.new(short, phrase) catch _ { panic("an idea is made of a phrase's letters") }
+  is_worthwhile = entry.short.char_count() + min_keys_saved <= phrase.char_count()
+  if is_worthwhile and is_free(entry.short, talk, book) { entry } else { none }
+}
+
 fn is_free(short: Str, talk: Talk, book: Book) -> Bool {
-  not book.has(short) and not talk.has_word(short) and not everyday_words.words().has(short)
+  not book.has(short) and not talk.has_word(short) and not everyday_words.has(short)
 }
 
 // How long the phrase's short form is if the first idea for it is free.
@@ -65,9 +76,7 @@ fn ideas(phrase: Str) -> List<Text> {
     endings.push(last.first_items(size))
   }
 
-  forms = endings.map(ending => Text.from_chars(lead) + Text.from_chars(ending))
-  numbered = List.filled_by(98, index => "{forms[0]}{index + 2}")
-  forms.filter(form => form.char_count() > 1) + numbered
+  endings.map(ending => Text.from_chars(lead) + Text.from_chars(ending))
 }
 
 // The first letter and the consonants after it, with none twice in a row.
