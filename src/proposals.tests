@@ -245,3 +245,13 @@ test "no phrase that overlaps nothing would save more in a row's place" (sitting
 
   expect rows.size == 12 or rivals(talk, book, pace).is_empty()
 }
+
+test "a numbered short form that saves more goes above the longer ones that were made first" {
+  transcript = "cold map, calm map, cute map, cool map, city map, cave map, ".repeat(2)
+  expect advice_for(transcript)[2..6] == [
+    "cma = cute map, 10",
+    "cm2 = cave map, 10",
+    "cmpp = cool map, 8",
+    "cmap = city map, 8",
+  ]
+}
