@@ -150,7 +150,8 @@ test "of two that save the same time, more keys come first, then fewer words, th
     == ["org = organism, 10", "mlc = molecule, 10", "sl = so long, 10"]
 }
 
-// Many of these save about the same. Some share initials or words, or have them as a word.
+// Many of these save about the same. Some share initials or words, or have them as a word, and
+// the maps use up their short forms of letters.
 table Term         | text: Str {
   cell_membrane    | "cell membrane"
   cubic_metre      | "cubic metre"
@@ -169,6 +170,12 @@ table Term         | text: Str {
   evolution        | "evolution"
   chromosome       | "chromosome"
   nucleotide       | "nucleotide"
+  coastal_map      | "coastal map"
+  curious_map      | "curious map"
+  colored_map      | "colored map"
+  central_map      | "central map"
+  crooked_map      | "crooked map"
+  compact_map      | "compact map"
 }
 
 table Taken {
@@ -180,15 +187,24 @@ table Taken {
 }
 
 type Times = Int where 0 <= it <= 5
+type Skipped = Int where 0 <= it <= 23
 type Tenths = Int where 0 <= it <= 40
 
-// How often a talk says each term, her list, and the terms that she has typed.
-data Sitting { times: [Times; 17], hers: List<(Taken, Term?)>, typed: List<(Term, Tenths)> }
+// A talk, her list, and the terms that she has typed. The talk skips the first few terms, so that
+// the table isn't always full.
+data Sitting {
+  times: [Times; 23],
+  skipped: Skipped,
+  hers: List<(Taken, Term?)>,
+  typed: List<(Term, Tenths)>,
+}
 
 fn Sitting.talk(self) -> Talk {
-  // Drawn numbers lean toward 0, which here is twice, so that the table is often full.
+  // Drawn numbers lean toward 0, which here is twice, so that most terms are repeated.
   var transcript = "Well, "
   for index, term in Term.all {
+    if index < @skipped { continue }
+
     transcript.add("{term.text}, ".repeat((@times[index] + 2) % 6))
   }
 
@@ -254,4 +270,26 @@ test "a numbered short form that saves more goes above the longer ones that were
     "cmpp = cool map, 8",
     "cmap = city map, 8",
   ]
+}
+
+test "a row that overlaps no other phrase saves no more than the row above" (sitting: Sitting) {
+  talk = sitting.talk()
+  rows = advise(talk, sitting.book(), sitting.pace()).proposals
+  for at in 1..rows.size {
+    var others = sitting.book()
+    for other in rows[..at] + rows[at + 1..] { others.add(other.entry) }
+    (above, row) = (rows[at - 1], rows[at])
+    if overlaps_any(talk, row.entry.long, others) { continue }
+    expect (row.time_saved, row.keys_saved) <= (above.time_saved, above.keys_saved)
+  }
+}
+
+test "wherever a row ends up, it counts just what it adds to those above" (sitting: Sitting) {
+  talk = sitting.talk()
+  var book = sitting.book()
+  for row in advise(talk, book, sitting.pace()).proposals {
+    before = savings.keys_saved(talk, book)
+    book.add(row.entry)
+    expect savings.keys_saved(talk, book) - before == row.keys_saved
+  }
 }
