@@ -13,6 +13,7 @@ The brief leaves these open. Each has the answer that the program gives today.
 3. If I'm told that I'd save so many keys, I really can type the talk in that many fewer. Phrases that overlap aren't both counted.
 4. Each word that's spoken is caught, dropped or still waiting, and only one of those. I'm credited only for words that I typed, in order and in time.
 5. An abbreviation that I've saved is never lost or replaced unless I delete it.
+6. Where phrases overlap neither each other nor one in my list, no row of the review saves more time than a row above it, and none that's left out would save more in the last row's place.
 
 ## Other rules
 **Words**
@@ -37,6 +38,7 @@ The brief leaves these open. Each has the answer that the program gives today.
 - There are at most twelve. Each has one to six words with no punctuation between them, helps in at least two places, and saves at least two keys over typing it in full.
 - The time that one saves is its keys saved times her time per key in those words. That's measured on the words that she caught and typed in full, and is 200 ms if there are none.
 - Each row is the one that saves the most time, with the short form that it really gets and any Backspaces that it spares her. Ties go to more keys, then to fewer words, and then to the order in which the phrases were found. README.md says how overlaps are weighed.
+- Short forms are given out as the rows are chosen. A numbered one can be shorter than those that were given before it, so `cm2` may stand above `cmap`.
 - A row counts only what it adds to her list and the rows above. The total for the ticked rows is counted afresh, so it may differ from their sum.
 
 **The drill**

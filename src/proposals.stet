@@ -64,7 +64,35 @@ pub fn advise(talk: Talk, book: Book, pace: Pace) -> Advice {
     replace_taken(edit candidates, talk, grown)
   }
 
-  Advice { proposals, book: grown }
+  Advice { proposals: in_order(proposals, talk, book), book: grown }
+}
+
+// A row can turn out to save more than those that were chosen before it. They may have left it a
+// numbered short form that's shorter than theirs, or its estimate may have been low. It moves up
+// past each one that saves less, so long as that doesn't change what the two of them save.
+fn in_order(take chosen: List<Proposal>, talk: Talk, book: Book) -> List<Proposal> {
+  var rows = chosen
+  for next in 1..rows.size {
+    for at in reverse 1..=next {
+      (above, row) = (rows[at - 1], rows[at])
+      if (row.time_saved, row.keys_saved) <= (above.time_saved, above.keys_saved) { break }
+      if keys_added(row.entry, rows[..at - 1], talk, book) != row.keys_saved { break }
+      rows.swap(at - 1, at)
+    }
+  }
+
+  rows
+}
+
+fn keys_added(entry: Entry, above: [Proposal], talk: Talk, book: Book) -> Int {
+  var grown = copy book
+  for row in above {
+    grown.add(row.entry) catch _ { panic("a proposed short form is free") }
+  }
+
+  before = savings.keys_saved(talk, grown)
+  grown.add(entry) catch _ { panic("a proposed short form is free") }
+  savings.keys_saved(talk, grown) - before
 }
 
 // `grown` has the entries of `book`, the proposed ones, and no others.

@@ -293,3 +293,9 @@ test "wherever a row ends up, it counts just what it adds to those above" (sitti
     expect savings.keys_saved(talk, book) - before == row.keys_saved
   }
 }
+
+test "a row that saves more only because of the one above stays below it" {
+  // Either one gives up her own abbreviation, and the first pays for that.
+  expect advice_for("negative x, y squared, ".repeat(2), [("xy", "x, y")])
+    == ["nx = negative x, 12", "ys = y squared, 14"]
+}
