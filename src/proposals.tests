@@ -299,3 +299,7 @@ test "a row that saves more only because of the one above stays below it" {
   expect advice_for("negative x, y squared, ".repeat(2), [("xy", "x, y")])
     == ["nx = negative x, 12", "ys = y squared, 14"]
 }
+
+test "a word is proposed even if its first letter and accent would join without the capital" {
+  expect advice_for("H\u{331}anukkah. H\u{331}anukkah.") == ["\u{1e96}n = H\u{331}anukkah, 14"]
+}
