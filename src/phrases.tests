@@ -1,4 +1,6 @@
+import ./book { Entry }
 import ./helpers { talk_of }
+import ./savings
 
 fn repeats(transcript: Str) -> List<Text> {
   repeated(talk_of(transcript)).map(phrase => "{phrase.text} {phrase.spans.size}")
@@ -31,4 +33,15 @@ test "a capital that only starts a sentence is dropped" {
 test "a phrase has six words at most" {
   found = repeats("a b c d e f g. a b c d e f g")
   expect found.has("b c d e f g 2") and not found.has("a b c d e f g 2")
+}
+
+test "once it's in her list, a phrase is found wherever it was said" {
+  for capital in "ABCDEFGHIJKLMNOPQRSTUVWXYZİÅΑΗΙΡΥΩЕИ".chars {
+    for code in 0x300..0x370 {
+      accent = Char.of(u32(code)) else panic("these are the combining accents")
+      talk = talk_of("{capital}{accent}abc. ".repeat(2))
+      [phrase] = repeated(talk) else panic("the word is repeated")
+      expect savings.places(talk, Entry.new("x", phrase.text).long) == phrase.spans
+    }
+  }
 }
