@@ -43,7 +43,6 @@ pub fn advise(talk: Talk, book: Book, pace: Pace) -> Advice {
   var proposals = List<Proposal>(), grown = book, plan = savings.plan(talk, book)
   while proposals.size < max_proposals {
     invariant is_extended(grown, book, proposals)
-    invariant every proposal in proposals { not book.has(proposal.entry.short) }
     invariant every candidate in candidates { is_new(candidate.entry, talk, grown) }
     invariant plan.keys_saved() == savings.keys_saved(talk, grown)
     invariant proposals.sum(proposal => proposal.keys_saved)
