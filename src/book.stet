@@ -44,6 +44,16 @@ pub fn Book.add(edit self, entry: Entry) {
 pub fn Book.expansion(self, word: [Char]) -> List<Char>? {
   claim (result is not none) == (word.size > 0 and @has(words.fold(word)))
 
+  // It's her own long form, letter for letter, but for a capital that carries over.
+  claim if result is some(given) {
+    @long_forms.get(words.fold(word)) is some(long)
+      and given.size == long.char_list().size
+      and every at, char in long.char_list() {
+        given[at]
+          == if at == 0 and unicode.is_upper(word[0]) { unicode.title_char(char) } else { char }
+      }
+  }
+
   first = try word.first()
   var long = (try @long_forms.get(words.fold(word))).char_list()
   if unicode.is_upper(first) and long.size > 0 { long[0] = unicode.title_char(long[0]) }

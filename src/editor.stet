@@ -12,6 +12,11 @@ pub fn Editor.new() -> Editor { Editor {} }
 
 pub fn Editor.has_just_expanded(self) -> Bool { @undo is not none }
 
+// What the captions would be if the last key hadn't expanded anything.
+pub spec fn Editor.as_typed(self) -> [Char] {
+  if @undo is some(undo) { @chars[..undo.start] + undo.typed } else { @chars }
+}
+
 pub fn Editor.press(edit self, char: Char, book: Book) {
   spec before = old @chars
   spec word_start = last_word_start(before)
@@ -27,6 +32,11 @@ pub fn Editor.press(edit self, char: Char, book: Book) {
   claim if not is_word_char(char) and book.expansion(word) is some(long) {
     @chars == before[..word_start] + long + [char]
   }
+
+  // An expansion can always be undone, and nothing else is mistaken for one.
+  claim @has_just_expanded() == (not is_word_char(char) and book.expansion(word) is not none)
+  claim @as_typed() == before + [char]
+  claim if @undo is some(undo) { undo.start == word_start }
 
   @undo = none
   if not is_word_char(char) {
@@ -44,8 +54,20 @@ pub fn Editor.press(edit self, char: Char, book: Book) {
 // Straight after an expansion, this puts back what was typed, which is how to write a real word
 // that is also a short form. Returns how many characters are left as they were.
 pub fn Editor.backspace(edit self) -> Size {
-  claim result <= @chars.size and result <= (old @chars).size
-  claim @chars[..result] == (old @chars)[..result]
+  spec before = old @chars
+
+  claim if (old self).has_just_expanded() {
+    @chars == (old self).as_typed()
+  } else {
+    @chars == before[..max(before.size - 1, 0)]
+  }
+
+  claim not @has_just_expanded()
+
+  // Words after these are scored again as if they were new, so the count mustn't be too low either.
+  claim result <= @chars.size and result <= before.size
+  claim @chars[..result] == before[..result]
+  claim result == if old @undo is some(undo) { undo.start } else { @chars.size }
 
   undo = @undo.take() else {
     _ = @chars.pop()
@@ -59,6 +81,20 @@ pub fn Editor.backspace(edit self) -> Size {
 
 // Deletes the last word, and whatever follows it.
 pub fn Editor.delete_word(edit self) {
+  spec before = old @chars
+
+  claim @chars.is_prefix_of(before) and not @has_just_expanded()
+
+  // What goes is one whole word, and no other word character. If there's no word, it all goes.
+  claim if before.any(char => is_word_char(char)) {
+    any end in @chars.size + 1..=before.size {
+      words.is_whole_word(before, @chars.size, end)
+        and every at in end..before.size { not is_word_char(before[at]) }
+    }
+  } else {
+    @chars.is_empty()
+  }
+
   @undo = none
   end = if @chars.find_last_where(char => is_word_char(char)) is some(last) { last + 1 } else { 0 }
   @chars.truncate(last_word_start(@chars[..end]))

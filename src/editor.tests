@@ -46,3 +46,24 @@ test "a word can be deleted" {
   expect typed("cm ^<") == "cell"
   expect typed("? ^^") == ""
 }
+
+table Piece | text: Str {
+  short     | "cm"
+  capital   | "É"
+  chained   | "rec"
+  hyphen    | "-"
+  space     | " "
+  stop      | "."
+}
+
+test "she can write any text, by a Backspace after each expansion" (pieces: List<Piece>) {
+  text = pieces.map(piece => piece.text).join("")
+  book = book_of([("cm", "cell membrane"), ("é", "énergie"), ("rec", "cm")])
+  var editor = Editor.new()
+  for key in text.chars {
+    editor.press(key, book)
+    if editor.has_just_expanded() { _ = editor.backspace() }
+  }
+
+  expect Text.from_chars(editor.chars) == text
+}
