@@ -25,8 +25,7 @@ pub fn advise(talk: Talk, book: Book, pace: Pace) -> Advice {
 
   // A short form is new: it isn't hers, a word of the talk, or another proposal's.
   claim every proposal in proposed {
-    not book.has(proposal.entry.short)
-      and every word in talk.words { word.key != proposal.entry.short }
+    not book.has(proposal.entry.short) and not talk.says(proposal.entry.short)
   }
 
   claim every later in 0..proposed.size {
@@ -44,6 +43,7 @@ pub fn advise(talk: Talk, book: Book, pace: Pace) -> Advice {
   while proposals.size < max_proposals {
     invariant is_extended(grown, book, proposals)
     invariant every candidate in candidates { is_new(candidate.entry, talk, grown) }
+    invariant every proposal in proposals { is_new(proposal.entry, talk, book) }
     invariant plan.keys_saved() == savings.keys_saved(talk, grown)
     invariant proposals.sum(proposal => proposal.keys_saved)
       == plan.keys_saved() - savings.keys_saved(talk, book)
@@ -70,6 +70,8 @@ pub fn advise(talk: Talk, book: Book, pace: Pace) -> Advice {
 // numbered short form that's shorter than theirs, or its estimate may have been low. It moves up
 // past each one that saves less, so long as that doesn't change what the two of them save.
 fn in_order(take chosen: List<Proposal>, talk: Talk, book: Book) -> List<Proposal> {
+  claim is_permutation(result, old chosen)
+
   var rows = chosen
   for next in 1..rows.size {
     for at in reverse 1..=next {
@@ -104,9 +106,7 @@ spec fn is_extended(grown: Book, book: Book, proposals: [Proposal]) -> Bool {
 }
 
 spec fn is_new(entry: Entry?, talk: Talk, book: Book) -> Bool {
-  if entry is some(made) {
-    not book.has(made.short) and every word in talk.words { word.key != made.short }
-  }
+  if entry is some(made) { not book.has(made.short) and not talk.says(made.short) }
 }
 
 // The repeated phrases that she doesn't have yet.

@@ -25,9 +25,7 @@ const everyday_words: Set<Text> = Set.of(everyday_text.words().map(word => "{wor
 
 // Returns none if the phrase is too short to be worth a short form, or all of its forms are taken.
 pub fn invent(phrase: Str, talk: Talk, book: Book) -> Entry? {
-  claim if result is some(entry) {
-    not book.has(entry.short) and every word in talk.words { word.key != entry.short }
-  }
+  claim if result is some(entry) { not book.has(entry.short) and not talk.says(entry.short) }
 
   forms = ideas(phrase)
   for form in forms {

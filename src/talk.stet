@@ -16,18 +16,24 @@ pub type Talk {
 }
   claim @words.size > 0
   claim every word in @words { words.is_whole_word(@chars, word.span.start, word.span.end) }
-  claim every word in @words { @vocabulary.has(word.key) }
+  claim every word in @words {
+    word.key == words.key(@chars[word.span.start..word.span.end])
+  }
+  claim every span: Span {
+    if words.is_whole_word(@chars, span.start, span.end) {
+      @vocabulary.has(words.key(@chars[span.start..span.end]))
+    }
+  }
 
 // Returns none if the transcript has no words.
 pub fn Talk.parse(transcript: Str) -> Talk? {
   chars = tidied(transcript).char_list()
-  spoken = words.spans(chars)
-    .map(span => Word { span, key: words.key(chars[span.start..span.end]) })
-    .filter(word => not word.key.is_empty())
+  found = words.spans(chars).map(span => Word { span, key: words.key(chars[span.start..span.end]) })
+  spoken = found.filter(word => not word.key.is_empty())
   if spoken.is_empty() { return none }
 
   var vocabulary = parts_of_words(chars)
-  vocabulary.extend(spoken.map(word => word.key))
+  vocabulary.extend(found.map(word => word.key))
 
   var starts = Map<Text, List<Size>>()
   for word in spoken {
@@ -42,7 +48,16 @@ pub fn Talk.parse(transcript: Str) -> Talk? {
 // "well" from "we'll".
 pub fn Talk.starts_of(self, spelling: Str) -> [Size] { @starts.get(spelling) else [] }
 
+// A whole word of the text has this key. It doesn't go by `words`, in case that has missed one.
+pub spec fn Talk.says(self, key: Str) -> Bool {
+  any span: Span {
+    words.is_whole_word(@chars, span.start, span.end)
+      and words.key(@chars[span.start..span.end]) == key
+  }
+}
+
 pub fn Talk.has_word(self, key: Str) -> Bool {
+  claim if @says(key) { result }
   claim if any word in @words { word.key == key } { result }
 
   @vocabulary.has(key)

@@ -32,3 +32,37 @@ test "a word is found by its exact spelling, capitals aside" {
   talk = talk_of("Well, we'll do well-ish, well")
   expect talk.starts_of("well") == [0, 25] and talk.starts_of("ish").is_empty()
 }
+
+// Each is written in a transcript as `text`, and has this key.
+table Spelled | text: Str        | key: Str {
+  plain       | "cm"             | "cm"
+  capitals    | "DNA"            | "dna"
+  curly       | "We’ll"          | "well"
+  hyphenated  | "X-ray"          | "xray"
+  quoted      | "'tis"           | "tis"
+  accented    | "cafe\u{301}"    | "café"
+  soft_hyphen | "mem\u{ad}brane" | "membrane"
+  number      | "42"             | "42"
+}
+
+table Gap   | text: Str {
+  space     | " "
+  tab       | "\t"
+  no_break  | "\u{a0}"
+  line      | "\r\n"
+  paragraph | "\n \n"
+  control   | "\x0c"
+  stop      | "."
+  dash      | "--"
+  lone_dash | " - "
+  marked    | "\n\u{feff}"
+}
+
+test "tidying a transcript loses no word, joins none and splits none" (
+  first: Spelled,
+  rest: List<(Gap, Spelled)>,
+) {
+  talk = talk_of(first.text + rest.map(((gap, word)) => gap.text + word.text).join(""))
+  keys = [first.key] + rest.map(((_, word)) => word.key)
+  expect talk.words.map(word => word.key).join(" ") == keys.join(" ")
+}

@@ -44,9 +44,24 @@ pub fn last_word_start(chars: [Char]) -> Size {
 // Returns each run of word characters, in order.
 pub fn spans(chars: [Char]) -> List<Span> {
   claim every span in result { is_whole_word(chars, span.start, span.end) }
+  claim every span: Span {
+    if is_whole_word(chars, span.start, span.end) { result.has(span) }
+  }
+
+  claim every later in 0..result.size {
+    every earlier in 0..later { result[earlier].end < result[later].start }
+  }
 
   var found = List<Span>()
   for at, char in chars {
+    invariant every span in found {
+      span.end <= at and is_whole_word(chars, span.start, span.end)
+    }
+
+    invariant every span: Span {
+      if span.end <= at and is_whole_word(chars, span.start, span.end) { found.has(span) }
+    }
+
     end = at + 1
     if is_word_char(char) and (end == chars.size or not is_word_char(chars[end])) {
       found.push(Span { start: last_word_start(chars[..end]), end })

@@ -23,3 +23,15 @@ test "a key ignores capitals, apostrophes and hyphens" {
   expect key("--".char_list()) == ""
   expect fold("Don’t".char_list()) == "don't"
 }
+
+// The proofs compare folded text, and take these facts about Unicode's tables on trust. Without
+// them, a short form might be impossible to type, or match a word that has a different key.
+test "folding a character twice changes nothing more, and never changes what kind it is" {
+  for code in 0..=0x10ffff {
+    char = Char.of(u32(code)) else continue
+    folded = fold_char(char)
+    if folded == char { continue }
+    expect fold_char(folded) == folded
+    expect is_joiner(folded) == is_joiner(char) and is_alphanumeric(folded) == is_alphanumeric(char)
+  }
+}
