@@ -78,7 +78,11 @@ pub fn places(talk: Talk, phrase: Str) -> List<words.Span> {
   }
 
   letters = phrase.char_list()
-  first_word = words.spans(letters).first() else return []
+
+  // A lone dash or quote isn't one of the talk's words, so the phrase can't be looked up by it.
+  first_word = words.spans(letters)
+      .first_where(span => not words.key(letters[span.start..span.end]).is_empty())
+    else return []
   wanted = words.fold(letters)
   chars = talk.chars
   talk.starts_of(words.fold(letters[first_word.start..first_word.end])).filter_map(at => {

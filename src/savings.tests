@@ -32,6 +32,11 @@ test "a phrase may have punctuation of its own" {
   expect saved("For example, [laughter] for example. Laughter", pairs) == 18
 }
 
+test "a phrase may start with a lone dash or quote, but needs a word to be counted" {
+  expect saved("- next slide, - next slide", [("ns", "- next slide")]) == 20
+  expect saved("up → down - out", [("ar", "→"), ("ln", "-")]) == 0
+}
+
 test "a short form that's also a real word costs a Backspace, unless a phrase covers it" {
   expect saved("so it is so", [("so", "someone")]) == -2
   expect saved("so it is so", [("so", "someone"), ("si", "so it")]) == 2
@@ -47,6 +52,7 @@ table Piece | text: Str {
   comma     | "a, "
   bracket   | "("
   glued     | "a"
+  dash      | "- "
 }
 
 table Short {
