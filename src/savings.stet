@@ -1,7 +1,9 @@
 // How many keys a list of abbreviations saves on a talk. It's counted from one way of typing the
 // whole talk, in which each character is typed by hand or comes from a single expansion.
+part proofs/savings
+
 import ./book { Book }
-import ./talk { Talk }
+import ./talk { Talk, Word }
 import ./words { is_word_char }
 
 // Typing `short` in place of the talk's characters from `start` up to `end`. `undos_avoided` counts
@@ -33,15 +35,34 @@ spec fn are_apart(uses: [Use]) -> Bool {
   }
 }
 
+// The word is also one of her short forms, so it expands if she types it by hand.
+spec fn is_clash(word: Word, talk: Talk, book: Book) -> Bool {
+  book.long_forms.has(word.spelling(talk.chars))
+}
+
+spec fn clashes_in(start: Int, end: Int, talk: Talk, book: Book) -> Int {
+  talk.words.count(word => is_clash(word, talk, book) and start <= word.span.start < end)
+}
+
+spec fn covers(use: Use, word: Word) -> Bool { use.start <= word.span.start < use.end }
+
 // Returns the way of typing the talk that takes the fewest keys.
 pub fn plan(talk: Talk, book: Book) -> Plan {
   claim every use in result.uses { works(use, talk.chars, book) }
   claim are_apart(result.uses)
 
-  clashes = book.long_forms.keys().flat_map(short => copy talk.starts_of(short)).sorted()
+  // There's a Backspace for each clash that's left to type by hand, and for nothing else.
+  claim result.undos == talk.words.count(word => {
+    is_clash(word, talk, book) and not result.uses.any(use => covers(use, word))
+  })
+
+  clashes = clash_starts(talk, book)
   var possible = List<Use>()
   for short, long in book.long_forms {
     invariant every use in possible { works(use, talk.chars, book) }
+    invariant every use in possible {
+      use.undos_avoided == clashes_in(use.start, use.end, talk, book)
+    }
 
     possible.append(places(talk, long).map(span => {
       Use { start: span.start, end: span.end, short, undos_avoided: count_inside(span, clashes) }
@@ -50,7 +71,28 @@ pub fn plan(talk: Talk, book: Book) -> Plan {
 
   possible.sort_by_int(use => use.start)
   uses = choose(possible)
+  proof covered_once(uses, talk, book)
   Plan { uses, undos: clashes.size - uses.sum(use => use.undos_avoided) }
+}
+
+// Where each clash starts, in order.
+fn clash_starts(talk: Talk, book: Book) -> List<Size> {
+  claim result.is_sorted()
+  claim result.size == talk.words.count(word => is_clash(word, talk, book))
+  claim every span: words.Span {
+    result.count(at => span.start <= at < span.end) == clashes_in(span.start, span.end, talk, book)
+  }
+
+  shorts = book.long_forms.keys()
+  starts = shorts.flat_map(short => copy talk.starts_of(short))
+  proof found_once_each(starts, shorts, talk, book, 0, talk.chars.size)
+  prove every span: words.Span {
+    starts.count(at => span.start <= at < span.end) == clashes_in(span.start, span.end, talk, book)
+  } by {
+    found_once_each(starts, shorts, talk, book, span.start, span.end)
+  }
+
+  starts.sorted()
 }
 
 // However its phrases overlap, a list never saves more keys than the talk has.
@@ -60,13 +102,6 @@ pub fn keys_saved(talk: Talk, book: Book) -> Int {
   best = plan(talk, book)
   proof fit_in_talk(best.uses, talk.chars.size)
   best.keys_saved()
-}
-
-proof fn fit_in_talk(uses: [Use], size: Int) {
-  require size >= 0 and are_apart(uses) and every use in uses { use.start <= use.end <= size }
-  claim uses.sum(use => use.keys_saved()) <= size
-
-  if uses.last() is some(last) { fit_in_talk(uses[..uses.size - 1], last.start) }
 }
 
 // Returns each place where the talk has this phrase as whole words.
@@ -96,6 +131,9 @@ pub fn places(talk: Talk, phrase: Str) -> List<words.Span> {
 }
 
 fn count_inside(span: words.Span, positions: [Size]) -> Int {
+  proved require positions.is_sorted()
+  claim result == positions.count(at => span.start <= at < span.end)
+
   positions.partition_point(at => at < span.end) - positions.partition_point(at => at < span.start)
 }
 

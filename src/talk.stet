@@ -19,11 +19,31 @@ pub type Talk {
   claim every word in @words {
     word.key == words.key(@chars[word.span.start..word.span.end])
   }
+  claim every later in 0..@words.size {
+    every earlier in 0..later { @words[earlier].span.end < @words[later].span.start }
+  }
+  claim every span: Span {
+    if words.is_whole_word(@chars, span.start, span.end)
+        and not words.key(@chars[span.start..span.end]).is_empty() {
+      any word in @words { word.span == span }
+    }
+  }
+  claim every spelling: Text {
+    (@starts.get(spelling) else []) == starts_in(@chars, @words, spelling)
+  }
   claim every span: Span {
     if words.is_whole_word(@chars, span.start, span.end) {
       @vocabulary.has(words.key(@chars[span.start..span.end]))
     }
   }
+
+pub spec fn Word.spelling(self, chars: [Char]) -> [u8] {
+  if @span.end <= chars.size { words.fold(chars[@span.start..@span.end]).bytes } else { [] }
+}
+
+pub spec fn starts_in(chars: [Char], spoken: [Word], spelling: Str) -> [Size] {
+  spoken.filter(word => word.spelling(chars) == spelling).map(word => word.span.start)
+}
 
 // Returns none if the transcript has no words.
 pub fn Talk.parse(transcript: Str) -> Talk? {
@@ -36,7 +56,11 @@ pub fn Talk.parse(transcript: Str) -> Talk? {
   vocabulary.extend(found.map(word => word.key))
 
   var starts = Map<Text, List<Size>>()
-  for word in spoken {
+  for at, word in spoken {
+    invariant every spelling: Text {
+      (starts.get(spelling) else []) == starts_in(chars, spoken[..at], spelling)
+    }
+
     starts.get_or_insert(words.fold(chars[word.span.start..word.span.end]), [])
       .push(word.span.start)
   }
@@ -46,7 +70,11 @@ pub fn Talk.parse(transcript: Str) -> Talk? {
 
 // Returns where each word that's spelled this way starts, in order. Unlike `has_word`, it tells
 // "well" from "we'll".
-pub fn Talk.starts_of(self, spelling: Str) -> [Size] { @starts.get(spelling) else [] }
+pub fn Talk.starts_of(self, spelling: Str) -> [Size] {
+  claim result == starts_in(@chars, @words, spelling)
+
+  @starts.get(spelling) else []
+}
 
 // A whole word of the text has this key. It doesn't go by `words`, in case that has missed one.
 pub spec fn Talk.says(self, key: Str) -> Bool {
