@@ -35,6 +35,23 @@ spec fn are_apart(uses: [Use]) -> Bool {
   }
 }
 
+spec fn is_in_order(uses: [Use]) -> Bool {
+  every later in 0..uses.size {
+    every earlier in 0..later { uses[earlier].start <= uses[later].start }
+  }
+}
+
+spec fn total_gain(uses: [Use]) -> Int {
+  uses.sum(use => use.end - use.start - use.short.char_count() + use.undos_avoided)
+}
+
+// Her list has the short form, and `places` finds its phrase there.
+spec fn is_possible(use: Use, talk: Talk, book: Book) -> Bool {
+  book.long_forms.get(use.short) is some(long)
+    and places(talk, long).has(words.Span { start: use.start, end: use.end })
+    and use.undos_avoided == clashes_in(use.start, use.end, talk, book)
+}
+
 // The word is also one of her short forms, so it expands if she types it by hand.
 spec fn is_clash(word: Word, talk: Talk, book: Book) -> Bool {
   book.long_forms.has(word.spelling(talk.chars))
@@ -56,10 +73,26 @@ pub fn plan(talk: Talk, book: Book) -> Plan {
     is_clash(word, talk, book) and not result.uses.any(use => covers(use, word))
   })
 
+  // No other choice among the places that are found would gain more.
+  claim every use in result.uses { is_possible(use, talk, book) }
+  claim every other: List<Use> {
+    if are_apart(other) and every use in other { is_possible(use, talk, book) } {
+      total_gain(other) <= total_gain(result.uses)
+    }
+  }
+
+  claim result.keys_saved()
+    == total_gain(result.uses) - talk.words.count(word => is_clash(word, talk, book))
+
   clashes = clash_starts(talk, book)
   var possible = List<Use>()
   for short, long in book.long_forms {
     invariant every use in possible { works(use, talk.chars, book) }
+    invariant every use in possible { is_possible(use, talk, book) }
+    invariant every use: Use {
+      if is_possible(use, talk, book) and not _rest.has(use.short) { possible.has(use) }
+    }
+
     invariant every use in possible {
       use.undos_avoided == clashes_in(use.start, use.end, talk, book)
     }
@@ -104,6 +137,19 @@ pub fn keys_saved(talk: Talk, book: Book) -> Int {
   best.keys_saved()
 }
 
+// What a list saves doesn't depend on the order of its entries.
+pub proof fn order_is_ignored(talk: Talk, a: Book, b: Book) {
+  require a.long_forms == b.long_forms
+  claim keys_saved(talk, a) == keys_saved(talk, b)
+
+  prove every word in talk.words { is_clash(word, talk, a) == is_clash(word, talk, b) }
+  prove every use: Use { is_possible(use, talk, a) == is_possible(use, talk, b) }
+
+  (first, second) = (plan(talk, a), plan(talk, b))
+  prove total_gain(first.uses) <= total_gain(second.uses)
+  prove total_gain(second.uses) <= total_gain(first.uses)
+}
+
 // Returns each place where the talk has this phrase as whole words.
 pub fn places(talk: Talk, phrase: Str) -> List<words.Span> {
   claim every span in result {
@@ -140,22 +186,43 @@ fn count_inside(span: words.Span, positions: [Size]) -> Int {
 // Picks the uses that gain the most without overlapping, from ones that are in order of their
 // start.
 fn choose(possible: [Use]) -> List<Use> {
+  proved require is_in_order(possible)
   claim are_apart(result) and every use in result { possible.has(use) }
+  claim every other: List<Use> {
+    if are_apart(other) and every use in other { possible.has(use) } {
+      total_gain(other) <= total_gain(result)
+    }
+  }
 
   // `best[i]` is the most that can be gained from `possible[i..]`.
   var best = List.filled(possible.size + 1, 0)
   for i, use in reverse possible {
+    invariant is_table(best, possible, i)
+
     next = possible.partition_point(other => other.start <= use.end)
     best[i] = max(best[i + 1], use.gain() + best[next])
   }
 
+  prove every other: List<Use> {
+    if are_apart(other) and every use in other { possible.has(use) } {
+      total_gain(other) <= best[0]
+    }
+  } by {
+    none_gains_more(best, possible, 0, other)
+  }
+
   var chosen = List<Use>(), free_from = 0
+  spec var resume_at = 0
   for i, use in possible {
     invariant every taken in chosen { taken.end < free_from and possible.has(taken) }
+    invariant 0 <= resume_at <= possible.size
+    invariant every k, other in possible { (k < resume_at) == (other.start < free_from) }
+    invariant total_gain(chosen) + best[max(i, resume_at)] == best[0]
 
     if use.start >= free_from and best[i] > best[i + 1] {
       chosen.push(use)
       free_from = use.end + 1
+      spec resume_at = first_after(use, possible)
     }
   }
 
