@@ -38,7 +38,13 @@ pub fn advise(talk: Talk, book: Book, pace: Pace) -> Advice {
     == savings.keys_saved(talk, result.book) - savings.keys_saved(talk, book)
   claim is_extended(result.book, book, proposed)
 
-  var candidates = candidates_in(talk, book, pace)
+  choose_rows(candidates_in(talk, book, pace), talk, book)
+}
+
+fn choose_rows(take offered: List<Candidate>, talk: Talk, book: Book) -> Advice {
+  proved require every candidate in offered { is_new(candidate.entry, talk, book) }
+
+  var candidates = offered
   var proposals = List<Proposal>(), grown = book, plan = savings.plan(talk, book)
   while proposals.size < max_proposals {
     invariant is_extended(grown, book, proposals)
@@ -49,13 +55,18 @@ pub fn advise(talk: Talk, book: Book, pace: Pace) -> Advice {
       == plan.keys_saved() - savings.keys_saved(talk, book)
 
     // An estimate picks the phrase, but what's claimed for it is counted over the whole talk.
-    best = candidates[most_promising(candidates, plan.uses) else break]
+    // If the count finds nothing, she loses that one proposal and not her whole review.
+    index = most_promising(candidates, plan.uses) else break
+    best = candidates[index]
     entry = best.entry else panic("only a short form can save keys")
     var next = grown
     next.add(entry) catch _ { panic("an invented short form is free") }
     next_plan = savings.plan(talk, next)
     keys_saved = next_plan.keys_saved() - plan.keys_saved()
-    if keys_saved <= 0 { panic("an estimate is never more than the real saving") }
+    if keys_saved <= 0 {
+      candidates.remove(index)
+      continue
+    }
 
     time_saved = best.key_time * keys_saved
     proposals.push(Proposal { entry, times_said: best.phrase.spans.size, keys_saved, time_saved })

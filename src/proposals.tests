@@ -93,6 +93,7 @@ test "a phrase isn't proposed if it would only bring back the Backspaces that he
 
 test "any text that's said twice can be reviewed" (text: Text) {
   talk = Talk.parse("{text} {text}") else return
+  expect_safe_estimates(talk, Book.new())
   for proposal in advise(talk, Book.new(), Pace.new()).proposals {
     expect savings.places(talk, proposal.entry.long).size >= 2
   }
@@ -302,4 +303,87 @@ test "a row that saves more only because of the one above stays below it" {
 
 test "a word is proposed even if its first letter and accent would join without the capital" {
   expect advice_for("H\u{331}anukkah. H\u{331}anukkah.") == ["\u{1e96}n = H\u{331}anukkah, 14"]
+}
+
+test "a phrase that turns out to save nothing is passed over, and the review goes on" {
+  talk = talk_of("Cell membrane, organism, cell membrane, organism.")
+  var candidates = candidates_in(talk, Book.new(), Pace.new())
+
+  // As happened with an accent once, its entry doesn't spell what was said.
+  edit wrong = candidates.first_where(each_one => each_one.phrase.text == "cell membrane")
+    else panic("it's said twice")
+  wrong.entry = Entry.new("cm", "cell wall")
+  rows = choose_rows(candidates, talk, Book.new()).proposals
+  expect rows.map(row => "{row.entry.short} {row.keys_saved}").join(", ") == "mbr 10, org 10, cl 4"
+}
+
+// A phrase that's passed over shows no sign of it, so this looks at each one before every row.
+fn expect_safe_estimates(talk: Talk, hers: Book) {
+  var book = copy hers
+  for row in advise(talk, hers, Pace.new()).proposals.map(row => some(row)) + [none] {
+    plan = savings.plan(talk, book)
+    for candidate in candidates_in(talk, book, Pace.new()) {
+      keys = estimate(candidate, plan.uses) else continue
+      var grown = copy book
+      grown.add(candidate.entry else panic("it has an estimate"))
+      expect 0 < keys <= savings.keys_saved(talk, grown) - plan.keys_saved()
+    }
+
+    if row is some(chosen) { book.add(chosen.entry) }
+  }
+}
+
+// Capitals, accents and marks that change when they're folded, lowered or composed.
+table Scrap   | text: Str {
+  space       | " "
+  word        | "cell "
+  short       | "so "
+  stop        | ". "
+  dash        | "- "
+  apostrophe  | "’"
+  letters     | "ase"
+  dotted      | "İ"
+  dotless     | "ı"
+  sharp       | "ẞ"
+  sigma       | "Σ"
+  final_sigma | "ς"
+  digraph     | "ǅ"
+  cherokee    | "Ꭰ"
+  capital     | "H"
+  macron      | "\u{331}"
+  acute       | "\u{301}"
+  iota        | "\u{345}"
+  jamo        | "\u{1100}"
+  jamo_vowel  | "\u{1161}"
+}
+
+type Scraps = List<Scrap> where it.size <= 12
+
+test "an estimate is never more than the real saving, however the words are spelled" (
+  said: Scraps,
+  between: Scraps,
+  hers: List<(Taken, Scraps)>,
+) {
+  phrase = said.map(scrap => scrap.text).join("") + "ology"
+  var book = Book.new(), transcript = "{phrase}. {between.map(scrap => scrap.text).join("")}"
+  for (short, scraps) in hers {
+    long = scraps.map(scrap => scrap.text).join("") + phrase
+    if book.has(short.name) { continue }
+    book.add(Entry.new(short.name, long))
+    transcript.add(" {long}.")
+  }
+
+  expect_safe_estimates(talk_of("{transcript} {phrase}. {phrase}."), book)
+}
+
+test "an estimate is never more than the real saving, however the phrases overlap" (
+  pieces: Transcript,
+  hers: List<(Short, Piece)>,
+) {
+  var book = Book.new()
+  for (short, piece) in hers {
+    if not book.has(short.name) { book.add(Entry.new(short.name, piece.text)) }
+  }
+
+  expect_safe_estimates(talk_of(pieces.map(piece => piece.text).join("")), book)
 }
