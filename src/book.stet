@@ -40,6 +40,38 @@ pub fn Book.add(edit self, entry: Entry) {
   @long_forms[entry.short] = entry.long
 }
 
+// None of their short forms is in the book, or among them twice.
+pub spec fn Book.has_room_for(self, entries: [Entry]) -> Bool {
+  every later in 0..entries.size {
+    not @has(entries[later].short)
+      and every earlier in 0..later { entries[earlier].short != entries[later].short }
+  }
+}
+
+// This has all that `book` has, these entries, and no others.
+pub spec fn Book.extends(self, book: Book, entries: [Entry]) -> Bool {
+  (every short, long in book.long_forms { @long_forms.get(short) == long })
+    and (every entry in entries { @long_forms.get(entry.short) == entry.long })
+    and every short, _ in @long_forms {
+      book.has(short) or any entry in entries { entry.short == short }
+    }
+}
+
+// The book as it would be with these too.
+pub fn Book.plus(self, entries: [Entry]) -> Book {
+  proved require @has_room_for(entries)
+  claim result.extends(self, entries)
+
+  var grown = copy self
+  for at, entry in entries {
+    invariant grown.extends(self, entries[..at])
+
+    grown.long_forms[entry.short] = entry.long
+  }
+
+  grown
+}
+
 // Returns what a word stands for, with a capital if it was typed with one.
 pub fn Book.expansion(self, word: [Char]) -> List<Char>? {
   claim (result is not none) == (word.size > 0 and @has(words.fold(word)))

@@ -1,4 +1,6 @@
 // Chooses the abbreviations that would save the trainee the most time on a talk.
+part proofs/proposals
+
 import ./book { Book, Entry }
 import ./pace { Pace }
 import ./phrases { Phrase }
@@ -36,20 +38,41 @@ pub fn advise(talk: Talk, book: Book, pace: Pace) -> Advice {
   claim every proposal in proposed { proposal.keys_saved > 0 }
   claim proposed.sum(proposal => proposal.keys_saved)
     == savings.keys_saved(talk, result.book) - savings.keys_saved(talk, book)
-  claim is_extended(result.book, book, proposed)
+  claim result.book.extends(book, entries_of(proposed))
+
+  // So do the first few, however many, which is to say that each counts what it adds to those
+  // above.
+  claim every count in 0..=proposed.size { adds_up(proposed[..count], talk, book) }
 
   choose_rows(candidates_in(talk, book, pace), talk, book)
 }
 
+pub spec fn entries_of(rows: [Proposal]) -> [Entry] { rows.map(row => row.entry) }
+
+spec fn adds_up(rows: [Proposal], talk: Talk, book: Book) -> Bool {
+  savings.would_add(entries_of(rows), rows.sum(row => row.keys_saved), talk, book)
+}
+
+spec fn are_sound(rows: [Proposal], talk: Talk, book: Book) -> Bool {
+  (every row in rows { row.keys_saved > 0 and not talk.says(row.entry.short) })
+    and book.has_room_for(entries_of(rows))
+    and every count in 0..=rows.size { adds_up(rows[..count], talk, book) }
+}
+
 fn choose_rows(take offered: List<Candidate>, talk: Talk, book: Book) -> Advice {
   proved require every candidate in offered { is_new(candidate.entry, talk, book) }
+  claim are_sound(result.proposals, talk, book)
+  claim result.book.extends(book, entries_of(result.proposals))
+  claim result.proposals.sum(proposal => proposal.keys_saved)
+    == savings.keys_saved(talk, result.book) - savings.keys_saved(talk, book)
 
   var candidates = offered
   var proposals = List<Proposal>(), grown = book, plan = savings.plan(talk, book)
+  proof savings.counted_once([], 0, talk, book, book)
   while proposals.size < max_proposals {
-    invariant is_extended(grown, book, proposals)
+    invariant grown.extends(book, entries_of(proposals))
     invariant every candidate in candidates { is_new(candidate.entry, talk, grown) }
-    invariant every proposal in proposals { is_new(proposal.entry, talk, book) }
+    invariant are_sound(proposals, talk, book)
     invariant plan.keys_saved() == savings.keys_saved(talk, grown)
     invariant proposals.sum(proposal => proposal.keys_saved)
       == plan.keys_saved() - savings.keys_saved(talk, book)
@@ -59,8 +82,7 @@ fn choose_rows(take offered: List<Candidate>, talk: Talk, book: Book) -> Advice 
     index = most_promising(candidates, plan.uses) else break
     best = candidates[index]
     entry = best.entry else panic("only a short form can save keys")
-    var next = grown
-    next.add(entry) catch _ { panic("an invented short form is free") }
+    next = grown.plus([entry])
     next_plan = savings.plan(talk, next)
     keys_saved = next_plan.keys_saved() - plan.keys_saved()
     if keys_saved <= 0 {
@@ -69,7 +91,17 @@ fn choose_rows(take offered: List<Candidate>, talk: Talk, book: Book) -> Advice 
     }
 
     time_saved = best.key_time * keys_saved
+    spec above = proposals
     proposals.push(Proposal { entry, times_said: best.phrase.spans.size, keys_saved, time_saved })
+    prove entries_of(proposals) == entries_of(above) + [entry]
+    proof savings.counted_once(
+      entries_of(proposals),
+      proposals.sum(row => row.keys_saved),
+      talk,
+      book,
+      next,
+    )
+    prove every count in 0..=above.size { proposals[..count] == above[..count] }
     (grown, plan) = (next, next_plan)
     replace_taken(edit candidates, talk, grown)
   }
@@ -81,39 +113,47 @@ fn choose_rows(take offered: List<Candidate>, talk: Talk, book: Book) -> Advice 
 // numbered short form that's shorter than theirs, or its estimate may have been low. It moves up
 // past each one that saves less, so long as that doesn't change what the two of them save.
 fn in_order(take chosen: List<Proposal>, talk: Talk, book: Book) -> List<Proposal> {
-  claim is_permutation(result, old chosen)
+  proved require are_sound(chosen, talk, book)
+  claim is_permutation(result, old chosen) and are_sound(result, talk, book)
 
   var rows = chosen
   for next in 1..rows.size {
+    invariant is_permutation(rows, old chosen) and are_sound(rows, talk, book)
+
     for at in reverse 1..=next {
+      invariant is_permutation(rows, old chosen) and are_sound(rows, talk, book)
+
       (above, row) = (rows[at - 1], rows[at])
       if (row.time_saved, row.keys_saved) <= (above.time_saved, above.keys_saved) { break }
-      if keys_added(row.entry, rows[..at - 1], talk, book) != row.keys_saved { break }
+      if not saves_as_much_after(rows[..at - 1], row, talk, book) { break }
+      spec before = rows
       rows.swap(at - 1, at)
+      proof still_sound(before, rows, at, talk, book)
     }
   }
 
   rows
 }
 
-fn keys_added(entry: Entry, above: [Proposal], talk: Talk, book: Book) -> Int {
-  var grown = copy book
-  for row in above {
-    grown.add(row.entry) catch _ { panic("a proposed short form is free") }
+fn saves_as_much_after(above: [Proposal], row: Proposal, talk: Talk, book: Book) -> Bool {
+  proved require book.has_room_for(entries_of(above + [row])) and adds_up(above, talk, book)
+  claim if result { adds_up(above + [row], talk, book) }
+
+  before = book.plus(above.map(proposal => proposal.entry))
+  after = before.plus([row.entry])
+  is_same = savings.keys_saved(talk, after) - savings.keys_saved(talk, before) == row.keys_saved
+  prove entries_of(above + [row]) == entries_of(above) + [row.entry]
+  prove if is_same { adds_up(above + [row], talk, book) } by {
+    savings.counted_once(
+      entries_of(above + [row]),
+      (above + [row]).sum(each_row => each_row.keys_saved),
+      talk,
+      book,
+      after,
+    )
   }
 
-  before = savings.keys_saved(talk, grown)
-  grown.add(entry) catch _ { panic("a proposed short form is free") }
-  savings.keys_saved(talk, grown) - before
-}
-
-// `grown` has the entries of `book`, the proposed ones, and no others.
-spec fn is_extended(grown: Book, book: Book, proposals: [Proposal]) -> Bool {
-  grown.long_forms.size == book.long_forms.size + proposals.size
-    and (every short, long in book.long_forms { grown.long_forms.get(short) == long })
-    and every proposal in proposals {
-      grown.long_forms.get(proposal.entry.short) == proposal.entry.long
-    }
+  is_same
 }
 
 spec fn is_new(entry: Entry?, talk: Talk, book: Book) -> Bool {
@@ -149,6 +189,10 @@ fn replace_taken(edit candidates: [Candidate], talk: Talk, book: Book) {
 
 // Returns the index of the first one that would save the most time, and then the most keys.
 fn most_promising(candidates: [Candidate], uses: [Use]) -> Int? {
+  claim if result is some(index) {
+    0 <= index < candidates.size and candidates[index].entry is not none
+  }
+
   var best: Int? = none, most = (0s, 0)
   for index, candidate in candidates {
     keys = estimate(candidate, uses) else continue

@@ -2,7 +2,7 @@
 // whole talk, in which each character is typed by hand or comes from a single expansion.
 part proofs/savings
 
-import ./book { Book }
+import ./book { Book, Entry }
 import ./talk { Talk, Word }
 import ./words { is_word_char }
 
@@ -137,17 +137,36 @@ pub fn keys_saved(talk: Talk, book: Book) -> Int {
   best.keys_saved()
 }
 
-// What a list saves doesn't depend on the order of its entries.
-pub proof fn order_is_ignored(talk: Talk, a: Book, b: Book) {
-  require a.long_forms == b.long_forms
-  claim keys_saved(talk, a) == keys_saved(talk, b)
+// Once she has adopted these entries, in any order, her list saves this many more keys.
+pub spec fn would_add(entries: [Entry], keys: Int, talk: Talk, book: Book) -> Bool {
+  opaque
+  every grown: Book {
+    if grown.extends(book, entries)
+        and keys_saved(talk, book) returns before
+        and keys_saved(talk, grown) returns after {
+      keys == after - before
+    }
+  }
+}
 
-  prove every word in talk.words { is_clash(word, talk, a) == is_clash(word, talk, b) }
-  prove every use: Use { is_possible(use, talk, a) == is_possible(use, talk, b) }
+// One list that has these entries settles it for all of them.
+pub proof fn counted_once(entries: [Entry], keys: Int, talk: Talk, book: Book, grown: Book) {
+  require grown.extends(book, entries)
+  require if keys_saved(talk, book) returns before {
+    keys_saved(talk, grown) returns _ and keys == keys_saved(talk, grown) - before
+  }
 
-  (first, second) = (plan(talk, a), plan(talk, b))
-  prove total_gain(first.uses) <= total_gain(second.uses)
-  prove total_gain(second.uses) <= total_gain(first.uses)
+  claim would_add(entries, keys, talk, book)
+
+  prove every other: Book {
+    if other.extends(book, entries)
+        and keys_saved(talk, grown) returns _
+        and keys_saved(talk, other) returns total {
+      total == keys_saved(talk, grown)
+    }
+  } by {
+    order_is_ignored(talk, other, grown)
+  }
 }
 
 // Returns each place where the talk has this phrase as whole words.

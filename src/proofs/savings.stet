@@ -100,3 +100,22 @@ proof fn none_gains_more(best: [Int], possible: [Use], first: Int, other: [Use])
     none_gains_more(best, possible, first + 1, other)
   }
 }
+
+// What a list saves doesn't depend on the order of its entries.
+proof fn order_is_ignored(talk: Talk, a: Book, b: Book) {
+  require every short, long in a.long_forms { b.long_forms.get(short) == long }
+  require every short, long in b.long_forms { a.long_forms.get(short) == long }
+  claim keys_saved(talk, a) == keys_saved(talk, b)
+
+  prove every word in talk.words { is_clash(word, talk, a) == is_clash(word, talk, b) }
+  prove every use: Use {
+    clashes_in(use.start, use.end, talk, a) == clashes_in(use.start, use.end, talk, b)
+  }
+
+  prove every short: Text { a.long_forms.get(short) == b.long_forms.get(short) }
+  prove every use: Use { is_possible(use, talk, a) == is_possible(use, talk, b) }
+
+  (first, second) = (plan(talk, a), plan(talk, b))
+  prove total_gain(first.uses) <= total_gain(second.uses)
+  prove total_gain(second.uses) <= total_gain(first.uses)
+}
