@@ -50,7 +50,7 @@ pub fn App.start(edit self, now: Duration) {
 pub fn App.finish_run(edit self) {
   :live(live) = edit @screen else panic("a run is under way")
   live.practice.finish(@book)
-  @screen = :review(Review.new(live.practice, @talk.value, @book))
+  @screen = :review(Review.new(live.practice, @talk, @book))
 }
 
 pub fn App.go_home(edit self) {

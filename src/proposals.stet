@@ -49,11 +49,12 @@ pub fn advise(talk: Talk, book: Book, pace: Pace) -> Advice {
 
 pub spec fn entries_of(rows: [Proposal]) -> [Entry] { rows.map(row => row.entry) }
 
-spec fn adds_up(rows: [Proposal], talk: Talk, book: Book) -> Bool {
+pub spec fn adds_up(rows: [Proposal], talk: Talk, book: Book) -> Bool {
   savings.would_add(entries_of(rows), rows.sum(row => row.keys_saved), talk, book)
 }
 
-spec fn are_sound(rows: [Proposal], talk: Talk, book: Book) -> Bool {
+// What `advise` claims of its rows.
+pub spec fn are_sound(rows: [Proposal], talk: Talk, book: Book) -> Bool {
   (every row in rows { row.keys_saved > 0 and not talk.says(row.entry.short) })
     and book.has_room_for(entries_of(rows))
     and every count in 0..=rows.size { adds_up(rows[..count], talk, book) }

@@ -17,40 +17,75 @@ pub type Review {
   pub readonly saved_already: Int,
   pub readonly saved_by_ticked: Int = 0,
   pub selected: Size = 0,
+  // What the figures are counted for.
+  talk: Frozen<Talk>,
+  book: Book,
+}
+  claim proposals.are_sound(rows_of(@choices), @talk.value, @book)
+  claim @saved_already == savings.keys_saved(@talk.value, @book)
+  claim savings.would_add(ticked_in(@choices), @saved_by_ticked, @talk.value, @book)
+
+spec fn rows_of(choices: [Choice]) -> [Proposal] { choices.map(choice => choice.proposal) }
+
+spec fn ticked_in(choices: [Choice]) -> [Entry] {
+  choices.filter(choice => choice.is_ticked).map(choice => choice.proposal.entry)
 }
 
-pub fn Review.new(practice: Practice, talk: Talk, book: Book) -> Review {
-  advice = proposals.advise(talk, book, practice.pace())
+pub fn Review.new(practice: Practice, talk: Frozen<Talk>, book: Book) -> Review {
+  claim identical(result.talk, talk) and identical(result.book, book)
+
+  advice = proposals.advise(talk.value, book, practice.pace())
+  choices = advice.proposals.map(proposal => Choice { proposal })
+  saved_already = savings.keys_saved(talk.value, book)
+  prove rows_of(choices) == advice.proposals
+  prove ticked_in(choices) == []
+  proof savings.counted_once([], 0, talk.value, book, book)
   Review {
     gauges: practice.gauges(),
     average_delay: practice.average_delay(),
     keys_pressed: practice.keys_pressed,
-    choices: advice.proposals.map(proposal => Choice { proposal }),
-    saved_already: savings.keys_saved(talk, book),
+    choices,
+    saved_already,
+    talk,
+    book,
   }
 }
 
+// These are what Enter adopts.
 pub fn Review.ticked(self) -> List<Entry> {
-  @choices.filter(choice => choice.is_ticked).map(choice => choice.proposal.entry)
+  claim result == ticked_in(@choices)
+
+  ticked_entries(@choices)
 }
 
-pub fn Review.toggle(edit self, talk: Talk, book: Book) {
-  @choices[@selected].is_ticked = not @choices[@selected].is_ticked
-  @recount(talk, book)
+fn ticked_entries(choices: [Choice]) -> List<Entry> {
+  choices.filter(choice => choice.is_ticked).map(choice => choice.proposal.entry)
 }
 
-pub fn Review.toggle_all(edit self, talk: Talk, book: Book) {
+pub fn Review.toggle(edit self) {
+  var choices = @choices
+  choices[@selected].is_ticked = not choices[@selected].is_ticked
+  @retick(choices)
+}
+
+pub fn Review.toggle_all(edit self) {
   is_ticked = not @choices.all(choice => choice.is_ticked)
-  for edit choice in @choices { choice.is_ticked = is_ticked }
-  @recount(talk, book)
+  @retick(@choices.map(choice => Choice { ..choice, is_ticked }))
 }
 
 // The rows' own figures can't be added up, since each depends on all of the rows above it.
-fn Review.recount(edit self, talk: Talk, book: Book) {
-  var grown = book
-  for entry in @ticked() {
-    grown.add(entry) catch _ { panic("a proposed short form is free") }
-  }
+fn Review.retick(edit self, take choices: List<Choice>) {
+  proved require rows_of(choices) == rows_of(@choices)
 
-  @saved_by_ticked = savings.keys_saved(talk, grown) - @saved_already
+  ticked = ticked_entries(choices)
+  proof some_have_room(choices, @book)
+  grown = @book.plus(ticked)
+  @saved_by_ticked = savings.keys_saved(@talk.value, grown) - @saved_already
+  proof savings.counted_once(ticked, @saved_by_ticked, @talk.value, @book, grown)
+  @choices = choices
+}
+
+proof fn some_have_room(choices: [Choice], book: Book) {
+  require book.has_room_for(proposals.entries_of(rows_of(choices)))
+  claim book.has_room_for(ticked_in(choices))
 }

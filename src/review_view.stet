@@ -42,8 +42,8 @@ pub fn show(edit state: App, list_path: Path) {
       style: look.accent,
     )
 
-    if ui.is_pressed(:char(' '), help: "tick") { review.toggle(state.talk.value, state.book) }
-    if ui.is_pressed(:char('a'), help: "all") { review.toggle_all(state.talk.value, state.book) }
+    if ui.is_pressed(:char(' '), help: "tick") { review.toggle() }
+    if ui.is_pressed(:char('a'), help: "all") { review.toggle_all() }
   })
 
   ticked = review.ticked()

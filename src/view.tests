@@ -3,6 +3,7 @@ import system { FakeDisk }
 import ./book { Entry }
 import ./helpers { talk_of }
 import ./list_file
+import ./savings
 
 with Fs, Disk, FileInfo, FileControl = FakeDisk.new()
 
@@ -160,6 +161,31 @@ test "the total is counted afresh for the proposals that are ticked" {
   expect trainee.press("{down} ").contains("The 1 that you've ticked would save 30 keys.")
   expect trainee.press("a").contains("The 2 that you've ticked would save 54 keys.")
   expect trainee.press("a").contains("The 0 that you've ticked would save 0 keys.")
+}
+
+table Tick | keys: Str {
+  this_row | " "
+  next_row | "\x1b[B "
+  all_rows | "a"
+}
+
+type Ticks = List<Tick> where it.size <= 6
+
+test "the total on the screen is what the saved list then saves, whichever rows are ticked" (
+  ticks: Ticks,
+) {
+  transcript = lecture + " So the cell wall, so the cell wall, the wall, the wall, the cell."
+  var trainee = Trainee.new(transcript, [("so", "someone"), ("wl", "wall")])
+  talk = talk_of(transcript)
+  before = savings.keys_saved(talk, list_file.load("list"))
+  _ = trainee.sit_out()
+  screen = trainee.press(ticks.map(tick => tick.keys).join(""))
+  _ = trainee.press("\r")
+
+  adopted = list_file.load("list")
+  keys = (savings.keys_saved(talk, adopted) - before).with_noun("key", "keys")
+  expect screen.contains("The {adopted.long_forms.size - 2} that you've ticked would save {keys}.")
+  expect screen.count("[x]") == adopted.long_forms.size - 2
 }
 
 test "only the ticked proposals are adopted, and the next review counts on them" {
