@@ -2,7 +2,7 @@
 import ./book { Book }
 import ./editor { Editor }
 import ./pace { Pace }
-import ./score { Caption, Gauges, Match }
+import ./score { Caption, Fate, Gauges, Match }
 import ./speech { Cue, Speed }
 import ./talk { Talk }
 import ./words { is_word_char }
@@ -13,8 +13,6 @@ pub const countdown = 3s
 pub const glimpse = 4s
 
 pub type Keystroke = char(Char) | backspace | delete_word
-
-pub type Fate = caught | dropped | waiting
 
 // A caption, where its word ends in the editor, and how long it took if she typed it in full.
 type Typed { caption: Caption, end: Size, took: Duration? }
@@ -31,6 +29,11 @@ pub type Practice {
   typed: List<Typed> = [],
   matches: List<Match> = [],
 }
+  claim speech.are_in_order(@cues.value) and score.are_in_order(@matches)
+  claim every pair in @matches {
+    score.is_earned(pair, @cues.value, @typed.map(word => word.caption))
+  }
+  claim @last_key_at <= @clock and every word in @typed { word.caption.at <= @clock }
 
 pub fn Practice.new(talk: Talk, speed: Speed) -> Practice {
   Practice { cues: Frozen.of(speech.schedule(talk, speed)) }
@@ -93,12 +96,30 @@ fn Practice.rescore(edit self, unchanged: Size) {
   @matches = score.align(@cues.value, @typed.map(word => word.caption))
 }
 
-pub fn Practice.gauges(self) -> Gauges { Gauges.read(@cues.value, @matches, @clock) }
+pub fn Practice.gauges(self) -> Gauges {
+  spec cues = @cues.value
 
-pub fn Practice.is_over(self) -> Bool { @gauges().settled() == @cues.value.size }
+  claim result.caught + result.dropped + result.waiting == cues.count(cue => cue.at <= @clock)
+  claim result.caught == score.count_with(:caught, cues, @matches, @clock)
+  claim result.dropped == score.count_with(:dropped, cues, @matches, @clock)
+  claim result.waiting == score.count_with(:waiting, cues, @matches, @clock)
+
+  Gauges.read(@cues.value, @matches, @clock)
+}
+
+pub fn Practice.is_over(self) -> Bool {
+  claim result == every cue in 0..@cues.value.size {
+    score.fate_of(cue, @cues.value, @matches, @clock) is some(:caught | :dropped)
+  }
+
+  @gauges().settled() == @cues.value.size
+}
 
 // What has become of a word that has been said.
 pub fn Practice.fate(self, cue: Size) -> Fate {
+  claim if score.fate_of(cue, @cues.value, @matches, @clock) is some(fate) { result == fate }
+
+  proof score.all_in_order(@matches)
   if cue >= @gauges().settled() { return :waiting }
   found = @matches[@matches.partition_point(pair => pair.cue < cue)..]
   if found.first()?.cue == cue { :caught } else { :dropped }

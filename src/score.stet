@@ -1,4 +1,6 @@
 // Compares what was typed with what was said.
+part proofs/score
+
 import ./speech { Cue }
 
 // A word that isn't typed this soon after it's said is dropped.
@@ -9,7 +11,7 @@ pub data Caption { key: Text, at: Duration }
 
 pub data Match { cue: Size, caption: Size }
 
-spec fn is_earned(pair: Match, cues: [Cue], captions: [Caption]) -> Bool {
+pub spec fn is_earned(pair: Match, cues: [Cue], captions: [Caption]) -> Bool {
   pair.cue < cues.size
     and pair.caption < captions.size
     and cues[pair.cue].key == captions[pair.caption].key
@@ -17,6 +19,10 @@ spec fn is_earned(pair: Match, cues: [Cue], captions: [Caption]) -> Bool {
 }
 
 spec fn precedes(a: Match, b: Match) -> Bool { a.cue < b.cue and a.caption < b.caption }
+
+pub spec fn are_in_order(matches: [Match]) -> Bool {
+  every i in 1..matches.size { precedes(matches[i - 1], matches[i]) }
+}
 
 // A match, and the link that comes before it in a chain of them.
 type Link { pair: Match, previous: Size? }
@@ -34,7 +40,7 @@ spec fn are_chained(links: [Link]) -> Bool {
 // of n + 1 matches at the earliest cue.
 pub fn align(cues: [Cue], captions: [Caption]) -> List<Match> {
   claim every pair in result { is_earned(pair, cues, captions) }
-  claim every i in 1..result.size { precedes(result[i - 1], result[i]) }
+  claim are_in_order(result)
 
   var links = List<Link>(), tails = List<Size>()
   for index, caption in captions {
@@ -92,14 +98,62 @@ fn chain_ending_at(links: [Link], last: Size?) -> List<Match> {
 
 pub fn spoken_by(cues: [Cue], now: Duration) -> Size { cues.partition_point(cue => cue.at <= now) }
 
+pub type Fate = caught | dropped | waiting
+
+// What has become of a word, if it has been said.
+pub spec fn fate_of(cue: Int, cues: [Cue], matches: [Match], now: Duration) -> Fate? {
+  if not (0 <= cue < cues.size and cues[cue].at <= now) { return none }
+  if matches.any(pair => pair.cue == cue) { return :caught }
+  if matches.any(pair => pair.cue > cue) or cues[cue].at + 10s < now { :dropped } else { :waiting }
+}
+
+pub spec fn count_with(fate: Fate, cues: [Cue], matches: [Match], now: Duration) -> Int {
+  range_list(0, cues.size).count(cue => fate_of(cue, cues, matches, now) == fate)
+}
+
 // `delay` is how long the oldest waiting word has waited.
 pub data Gauges { caught: Size, dropped: Size, waiting: Size, delay: Duration }
 
 pub fn Gauges.read(cues: [Cue], matches: [Match], now: Duration) -> Gauges {
+  proved require speech.are_in_order(cues) and are_in_order(matches)
+  proved require every pair in matches { pair.cue < cues.size and cues[pair.cue].at <= now }
+
+  // Each word that has been said is counted just once, under its own fate.
+  claim result.caught + result.dropped + result.waiting == cues.count(cue => cue.at <= now)
+  claim result.caught == count_with(:caught, cues, matches, now)
+  claim result.dropped == count_with(:dropped, cues, matches, now)
+  claim result.waiting == count_with(:waiting, cues, matches, now)
+
+  // The words that are waiting are the latest, and the delay is the age of the first of them.
+  claim every cue in 0..cues.size {
+    (fate_of(cue, cues, matches, now) == :waiting)
+      == (result.caught + result.dropped <= cue < result.caught + result.dropped + result.waiting)
+  }
+
+  claim result.delay
+    == if result.waiting > 0 { now - cues[result.caught + result.dropped].at } else { 0s }
+
   // A word stops waiting when she catches it or a later one, or when its time is up.
   passed = if matches.last() is some(last) { last.cue + 1 } else { 0 }
   settled = max(passed, cues.partition_point(cue => cue.at + patience < now))
   waiting = spoken_by(cues, now) - settled
+  proof all_in_order(matches)
+  prove settled + waiting == cues.count(cue => cue.at <= now) and waiting >= 0
+  prove every cue in 0..cues.size { (cues[cue].at <= now) == (cue < settled + waiting) }
+  prove every cue in 0..cues.size {
+    (fate_of(cue, cues, matches, now) == :waiting) == (settled <= cue < settled + waiting)
+  }
+
+  prove every cue in 0..cues.size {
+    (fate_of(cue, cues, matches, now) == :caught) == matches.any(pair => pair.cue == cue)
+  }
+
+  proof each_catches_one(matches, cues.size)
+  proof count_between(0, settled, cues.size)
+  proof count_between(settled, settled + waiting, cues.size)
+  prove count_with(:caught, cues, matches, now) == matches.size
+  prove count_with(:caught, cues, matches, now) + count_with(:dropped, cues, matches, now)
+    == range_list(0, cues.size).count(cue => 0 <= cue < settled)
   Gauges {
     caught: matches.size,
     dropped: settled - matches.size,

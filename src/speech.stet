@@ -7,6 +7,12 @@ pub type Speed = Int where it >= 1
 // One for each of the talk's words. Words that are said in one breath have the same `burst`.
 pub data Cue { key: Text, at: Duration, burst: Size }
 
+pub spec fn are_in_order(cues: [Cue]) -> Bool {
+  every later in 0..cues.size {
+    every earlier in 0..later { cues[earlier].at <= cues[later].at }
+  }
+}
+
 // Time is counted in beats, each as long as it takes to say a letter.
 table Pause | beats: Int {
   breath    | 6
@@ -27,8 +33,18 @@ const openers: List<Text> = [
 ]
 
 pub fn schedule(talk: Talk, speed: Speed) -> List<Cue> {
+  claim result.size == talk.words.size
+    and every index, cue in result { cue.key == talk.words[index].key }
+  claim are_in_order(result)
+
   var starts = List<(Int, Size)>(), beat = 0, burst: Size = 0, burst_words = 0
   for index, word in talk.words {
+    invariant starts.size == index and beat >= index
+    invariant every later in 0..starts.size {
+      0 <= starts[later].0 < beat
+        and every earlier in 0..later { starts[earlier].0 <= starts[later].0 }
+    }
+
     starts.push((beat, burst))
     beat += 1 + word.span.end - word.span.start
     burst_words += 1
