@@ -1,11 +1,13 @@
 // One try at keeping up with a talk. It keeps a clock of its own, which the caller moves on.
+part proofs/practice
+
 import ./book { Book }
 import ./editor { Editor }
 import ./pace { Pace }
 import ./score { Caption, Fate, Gauges, Match }
 import ./speech { Cue, Speed }
 import ./talk { Talk }
-import ./words { is_word_char }
+import ./words { Span, is_word_char }
 
 pub const countdown = 3s
 
@@ -14,8 +16,31 @@ pub const glimpse = 4s
 
 pub type Keystroke = char(Char) | backspace | delete_word
 
-// A caption, where its word ends in the editor, and how long it took if she typed it in full.
-type Typed { caption: Caption, end: Size, took: Duration? }
+// A caption, where its word is in the editor, and how long it took if she typed it in full.
+type Typed { caption: Caption, span: Span, took: Duration? }
+
+// A whole word that a later key has ended, and that's more than a lone dash or quote.
+spec fn is_scored(span: Span, chars: [Char]) -> Bool {
+  words.is_whole_word(chars, span.start, span.end)
+    and span.end < chars.size
+    and not words.key(chars[span.start..span.end]).is_empty()
+}
+
+// Each is a word of the captions, they're in order, and none that ends by `end` is missing.
+spec fn are_words_of(typed: [Typed], chars: [Char], end: Int) -> Bool {
+  (every word in typed {
+    is_scored(word.span, chars)
+      and word.caption.key == words.key(chars[word.span.start..word.span.end])
+  })
+    and (every later in 0..typed.size {
+      every earlier in 0..later { typed[earlier].span.end < typed[later].span.start }
+    })
+    and every span: Span {
+      if span.end <= end and is_scored(span, chars) {
+        any word in typed { word.span == span }
+      }
+    }
+}
 
 pub type Practice {
   pub readonly cues: Frozen<List<Cue>>,
@@ -29,6 +54,7 @@ pub type Practice {
   typed: List<Typed> = [],
   matches: List<Match> = [],
 }
+  claim are_words_of(@typed, @editor.chars, @editor.chars.size)
   claim speech.are_in_order(@cues.value) and score.are_in_order(@matches)
   claim every pair in @matches {
     score.is_earned(pair, @cues.value, @typed.map(word => word.caption))
@@ -46,54 +72,86 @@ pub fn Practice.advance(edit self, time: Duration) {
 }
 
 pub fn Practice.press(edit self, key: Keystroke, book: Book) {
+  // A word counts from the key that ended it, and is never backdated.
+  claim @clock == old @clock
+  claim every word in @typed { (old @typed).has(word) or word.caption.at == @clock }
+
   @keys_pressed += 1
   @last_key_at = @clock
-  match key {
-    :char(char) => {
-      is_between_words = words.last_word_start(@editor.chars) == @editor.chars.size
-      @editor.press(char, book)
-      if not is_word_char(char) {
-        @rescore(@editor.chars.size)
-      } else if is_between_words {
-        @word_begun_at = @clock
-      }
-    }
-    :backspace => @rescore(@editor.backspace())
-    :delete_word => {
-      @editor.delete_word()
-      @rescore(@editor.chars.size)
-    }
-  }
+  @apply(key, book)
 }
 
 // Nobody types a space after their last word, so this ends it for her.
-pub fn Practice.finish(edit self, book: Book) {
-  @editor.press(' ', book)
-  @rescore(@editor.chars.size)
-}
+pub fn Practice.finish(edit self, book: Book) { @apply(:char(' '), book) }
 
-// Forgets the words that an edit has reopened, and takes in those that the last key has ended. The
-// first `unchanged` characters are as they were.
-fn Practice.rescore(edit self, unchanged: Size) {
-  while @typed.last() is some(last) and last.end >= unchanged { _ = @typed.pop() }
-
-  scanned = @typed.last()?.end else 0
-  rest = @editor.chars[scanned..]
-  for span in words.spans(rest) {
-    key = words.key(rest[span.start..span.end])
-    if span.end < rest.size and not key.is_empty() {
-      begun_at = if @editor.has_just_expanded() { none } else { @word_begun_at }
-      took = begun_at.map(time => @last_key_at - time)
-      @typed.push(Typed {
-        caption: Caption { key, at: @last_key_at },
-        end: scanned + span.end,
-        took,
-      })
+// Edits the captions, forgets the words that this has reopened, and scores those that it has ended.
+fn Practice.apply(edit self, key: Keystroke, book: Book) {
+  spec before = @editor.chars
+  spec typed_before = @typed
+  var unchanged = words.last_word_start(@editor.chars)
+  match key {
+    :char(char) => {
+      is_between_words = unchanged == @editor.chars.size
+      @editor.press(char, book)
+      if is_word_char(char) {
+        if is_between_words { @word_begun_at = @clock }
+        proof same_words(@typed, before, @editor.chars)
+        return
+      }
+    }
+    :backspace => unchanged = @editor.backspace()
+    :delete_word => {
+      @editor.delete_word()
+      unchanged = @editor.chars.size
     }
   }
 
-  if words.last_word_start(rest) == rest.size { @word_begun_at = none }
+  while @typed.last() is some(last) and last.span.end >= unchanged {
+    invariant @typed.is_prefix_of(typed_before)
+    invariant every word in typed_before[@typed.size..] { word.span.end >= unchanged }
+
+    _ = @typed.pop()
+  }
+
+  proof kept_words(typed_before, @typed, before, @editor.chars, unchanged)
+  begun_at = if @editor.has_just_expanded() { none } else { @word_begun_at }
+  take_in(edit @typed, @editor.chars, @last_key_at, begun_at.map(time => @last_key_at - time))
+  if words.last_word_start(@editor.chars) == @editor.chars.size { @word_begun_at = none }
   @matches = score.align(@cues.value, @typed.map(word => word.caption))
+}
+
+// Adds the words that have been ended since the last of those that are there.
+fn take_in(edit typed: List<Typed>, chars: [Char], at: Duration, took: Duration?) {
+  proved require are_words_of(typed, chars, typed.last()?.span.end else 0)
+  claim are_words_of(typed, chars, chars.size)
+  claim (old typed).is_prefix_of(typed)
+    and every word in typed[(old typed).size..] { word.caption.at == at }
+
+  scanned = typed.last()?.span.end else 0
+  found = words.spans(chars[scanned..])
+  prove every span: Span {
+    if span.end > scanned and words.is_whole_word(chars, span.start, span.end) {
+      span.start >= scanned
+        and found.has(Span { start: span.start - scanned, end: span.end - scanned })
+    }
+  }
+
+  for index, in_rest in found {
+    invariant are_words_of(
+      typed,
+      chars,
+      if index > 0 { scanned + found[index - 1].end } else { scanned },
+    )
+    invariant every word in typed {
+      word.span.end <= if index > 0 { scanned + found[index - 1].end } else { scanned }
+    }
+
+    span = Span { start: scanned + in_rest.start, end: scanned + in_rest.end }
+    key = words.key(chars[span.start..span.end])
+    if span.end < chars.size and not key.is_empty() {
+      typed.push(Typed { caption: Caption { key, at }, span, took })
+    }
+  }
 }
 
 pub fn Practice.gauges(self) -> Gauges {
