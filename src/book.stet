@@ -29,12 +29,15 @@ pub fn Book.new() -> Book { Book {} }
 
 pub fn Book.has(self, short: Str) -> Bool { @long_forms.has(short) }
 
+pub spec fn Book.holds(self, entry: Entry) -> Bool { @long_forms.get(entry.short) == entry.long }
+
 pub fn Book.entries(self) -> List<Entry> { @long_forms.map((short, long) => Entry { short, long }) }
 
 pub fn Book.add(edit self, entry: Entry) {
   claim fails == (old self).has(entry.short)
   claim if succeeds { @long_forms.get(entry.short) == entry.long }
   claim every short, long in old @long_forms { @long_forms.get(short) == long }
+  claim every short, _ in @long_forms { (old self).has(short) or short == entry.short }
 
   if @has(entry.short) { fail Refusal.taken }
   @long_forms[entry.short] = entry.long

@@ -37,6 +37,61 @@ test "a file that's damaged is reported, and left alone" {
   expect io.read_text("list") == text
 }
 
+test "a file that isn't UTF-8 is left alone" {
+  latin_1 = concat(["bc = because\ncf = caf", [0xe9]])
+  io.save("list", latin_1)
+  expect add("list", [cm()]) fails io.Error { reason: :not_utf8, .. }
+  expect remove("list", Entry.new("bc", "because")) fails io.Error { reason: :not_utf8, .. }
+  expect io.read("list") == latin_1
+}
+
+test "a file that can be loaded can be deleted from, even with two byte-order marks" {
+  io.save("list", "\u{feff}\u{feff}bc = because\ncm = cell membrane\n")
+  expect load("list").has("bc")
+  expect remove("list", cm()).entries() == [Entry.new("bc", "because")]
+}
+
+// Each is the start or the end of another.
+table Short {
+  c
+  cm
+  m
+}
+
+table Long | text: Str {
+  cell     | "cell"
+  membrane | "cell membrane"
+  equation | "c = cell"
+}
+
+type Step = add(Short, Long) | remove(Short, Long)
+type Steps = List<Step> where it.size <= 12
+
+test "the file agrees with a plain list, whatever is added and deleted" (steps: Steps) {
+  io.save("list", each("m = cell", "\u{feff}M=cell\r\n# c = cell\r\n", "\n  m = cell\n# cm = cell"))
+  var model = [Entry.new("m", "cell")] + List<Entry>()
+  for step in steps {
+    match step {
+      :add(short, long) => {
+        entry = Entry.new(short.name, long.text)
+        if model.any(other => other.short == entry.short) {
+          expect add("list", [entry]) fails book.Refusal.taken
+        } else {
+          model.push(entry)
+          expect add("list", [entry]).entries() == model
+        }
+      }
+      :remove(short, long) => {
+        entry = Entry.new(short.name, long.text)
+        model.retain(other => other != entry)
+        expect remove("list", entry).entries() == model
+      }
+    }
+
+    expect load("list").entries() == model
+  }
+}
+
 test "any entry reads back as it was saved" (letters: List<Char>, long: Text) {
   short = Text.from_chars(letters.filter(char => words.is_alphanumeric(char))) + "x"
   entry = Entry.new(short, long) catch book.Refusal.no_long { return }
@@ -51,6 +106,35 @@ test "copies that save at the same time lose nothing" {
   })
 
   expect load("list").long_forms.keys().sorted() == ["a", "b", "c", "cm"]
+}
+
+test "copies that add and delete at the same time lose only what's deleted" {
+  _ = add("list", [cm(), Entry.new("x", "word"), Entry.new("y", "word")])
+  simulate(only: [], () => {
+    _ = tasks.map(["a", "x", "y"], short => {
+      entry = Entry.new(short, "word")
+      saved = if short == "a" { add("list", [entry]) } else { remove("list", entry) }
+      expect saved.has("cm") and saved.has(short) == (short == "a")
+    })
+  })
+
+  expect load("list").long_forms.keys().sorted() == ["a", "cm"]
+}
+
+test "a power cut during a deletion leaves the old list or the new one" {
+  deleted = Entry.new("bc", "because")
+  _ = add("list", [deleted, cm()])
+  Disk.power_loss_after = each(0..12)
+  was_saved = {
+    _ = remove("list", deleted)
+    true
+  } catch io.Error(_) {
+    false
+  }
+
+  Disk.restart(each(0..10))
+  entries = load("list").entries()
+  expect entries == [cm()] or (entries == [deleted, cm()] and not was_saved)
 }
 
 test "a power cut leaves the old list or the new one" {

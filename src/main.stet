@@ -24,6 +24,9 @@ Options is cli.Cli {
   transcript as "TRANSCRIPT", wpm as "--wpm N", list as "--list FILE"
 }
 
+// Her list is written in just one place, which keeps what's in it.
+claim never uses files except [files.read, io.make_private_folders, list_file.save]
+
 // How long the program has to finish after a signal such as SIGTERM.
 const time_to_stop = 5s
 

@@ -113,6 +113,14 @@ test "a save that fails is reported, and can be tried again" {
   expect not trainee.press("\r").contains("Not saved") and trainee.state.book.has("qs")
 }
 
+test "a list that she has spoiled meanwhile isn't written over, and she's told the line" {
+  var trainee = Trainee.new("Quite so.", [("qs", "quite so")])
+  io.save("list", "qs = quite so\nshopping\n")
+  screen = trainee.press(each("axy", "aabc\rbecause\r"))
+  expect screen.contains("mistake on line 2") and trainee.state.book.has("qs")
+  expect io.read_text("list") == "qs = quite so\nshopping\n"
+}
+
 test "an abbreviation is deleted only after y" {
   var trainee = Trainee.new("Quite so.", [("qs", "quite so"), ("bc", "because")])
   _ = trainee.press("a{down}x{escape}")
