@@ -66,11 +66,7 @@ pub fn Book.plus(self, entries: [Entry]) -> Book {
   claim result.extends(self, entries)
 
   var grown = copy self
-  for at, entry in entries {
-    invariant grown.extends(self, entries[..at])
-
-    grown.long_forms[entry.short] = entry.long
-  }
+  for entry in entries { grown.long_forms[entry.short] = entry.long }
 
   grown
 }

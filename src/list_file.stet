@@ -71,9 +71,6 @@ fn with_lines_for(entries: [Entry], text: Str) -> Text {
   proof if not ended.is_empty() {
     body = ended.bytes[..ended.size - 1]
     prove ended.bytes + added.bytes == body + ['\n'] + added.bytes
-    parts_join(body, '\n', added.bytes)
-    parts_join(body, '\n', [])
-    prove text == body or text == body + ['\n'] + []
   }
 
   ended + added

@@ -118,7 +118,6 @@ fn clash_starts(talk: Talk, book: Book) -> List<Size> {
 
   shorts = book.long_forms.keys()
   starts = shorts.flat_map(short => copy talk.starts_of(short))
-  proof found_once_each(starts, shorts, talk, book, 0, talk.chars.size)
   prove every span: words.Span {
     starts.count(at => span.start <= at < span.end) == clashes_in(span.start, span.end, talk, book)
   } by {

@@ -137,7 +137,6 @@ pub fn Gauges.read(cues: [Cue], matches: [Match], now: Duration) -> Gauges {
   passed = if matches.last() is some(last) { last.cue + 1 } else { 0 }
   settled = max(passed, cues.partition_point(cue => cue.at + patience < now))
   waiting = spoken_by(cues, now) - settled
-  proof all_in_order(matches)
   prove settled + waiting == cues.count(cue => cue.at <= now) and waiting >= 0
   prove every cue in 0..cues.size { (cues[cue].at <= now) == (cue < settled + waiting) }
   prove every cue in 0..cues.size {
@@ -151,7 +150,6 @@ pub fn Gauges.read(cues: [Cue], matches: [Match], now: Duration) -> Gauges {
   proof each_catches_one(matches, cues.size)
   proof count_between(0, settled, cues.size)
   proof count_between(settled, settled + waiting, cues.size)
-  prove count_with(:caught, cues, matches, now) == matches.size
   prove count_with(:caught, cues, matches, now) + count_with(:dropped, cues, matches, now)
     == range_list(0, cues.size).count(cue => 0 <= cue < settled)
   Gauges {

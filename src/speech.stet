@@ -39,7 +39,6 @@ pub fn schedule(talk: Talk, speed: Speed) -> List<Cue> {
 
   var starts = List<(Int, Size)>(), beat = 0, burst: Size = 0, burst_words = 0
   for index, word in talk.words {
-    invariant starts.size == index and beat >= index
     invariant every later in 0..starts.size {
       0 <= starts[later].0 < beat
         and every earlier in 0..later { starts[earlier].0 <= starts[later].0 }
