@@ -156,11 +156,14 @@ fn take_in(edit typed: List<Typed>, chars: [Char], at: Duration, took: Duration?
 
 pub fn Practice.gauges(self) -> Gauges {
   spec cues = @cues.value
+  spec oldest_waiting = range_list(0, cues.size)
+    .first_where(cue => score.fate_of(cue, cues, @matches, @clock) == :waiting)
 
   claim result.caught + result.dropped + result.waiting == cues.count(cue => cue.at <= @clock)
   claim result.caught == score.count_with(:caught, cues, @matches, @clock)
   claim result.dropped == score.count_with(:dropped, cues, @matches, @clock)
   claim result.waiting == score.count_with(:waiting, cues, @matches, @clock)
+  claim result.delay == if oldest_waiting is some(cue) { @clock - cues[cue].at } else { 0s }
 
   Gauges.read(@cues.value, @matches, @clock)
 }
