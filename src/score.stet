@@ -148,7 +148,6 @@ pub fn Gauges.read(cues: [Cue], matches: [Match], now: Duration) -> Gauges {
   }
 
   proof each_catches_one(matches, cues.size)
-  proof count_between(0, settled, cues.size)
   proof count_between(settled, settled + waiting, cues.size)
   prove count_with(:caught, cues, matches, now) + count_with(:dropped, cues, matches, now)
     == range_list(0, cues.size).count(cue => 0 <= cue < settled)
