@@ -213,6 +213,13 @@ test "proposals that can't be saved aren't adopted" {
   expect io.read_text("list") == "mbr = member\n"
 }
 
+test "a short form that she has put in the file since the program started isn't proposed" {
+  var trainee = Trainee.new(lecture)
+  io.save("list", "cm = centimetre\n")
+  expect squeezed(trainee.sit_out()).contains("[ ] cmb cell membrane")
+  expect trainee.press(" \r").contains("Type cmb")
+}
+
 test "what she adopts is drilled, in the speaker's own words" {
   var trainee =
     Trainee.new("It is said that a very thin cell membrane leaks. Cell membrane! Cell membrane!")
