@@ -267,3 +267,33 @@ test "no keys or sizes break a screen, and the list that she uses is the saved o
     expect trainee.state.book.entries() == list_file.load("list").entries()
   }
 }
+
+// The last three change the file behind the program's back.
+type Move = enter | abbreviations | escape | finish | add_line | change_line | empty_file
+type Moves = List<Move> where it.size <= 16
+
+test "a run, a review and the list screen each open with what the file has then" (moves: Moves) {
+  var trainee = Trainee.new(lecture)
+  for move in moves {
+    before = copy trainee.state.screen
+    match move {
+      :enter => _ = trainee.press("\r")
+      :abbreviations => if before is :home { _ = trainee.press("a") }
+      :escape => _ = trainee.press(escape)
+      :finish => _ = trainee.wait(1h) + trainee.press("\t")
+      :add_line => io.save("list", "cm = centimetre\nmbr = member\n")
+      :change_line => io.save("list", "cm = cell membrane\n")
+      :empty_file => io.save("list", "")
+    }
+
+    saved = list_file.load("list")
+    match (before, trainee.state.screen) {
+      (:home, :live(_) | :list(_)) => expect trainee.state.book == saved
+      (:live(_), :review(review)) => {
+        expect review.saved_already == savings.keys_saved(talk_of(lecture), saved)
+        expect not review.choices.any(choice => saved.has(choice.proposal.entry.short))
+      }
+      else => {}
+    }
+  }
+}
