@@ -34,6 +34,7 @@ The brief leaves these open. Each has the answer that the program gives today.
 - A short form that's also a word of the talk costs a Backspace there, which is taken off the savings.
 - An abbreviation that stands for no word at all, such as an arrow, expands but isn't counted in the savings.
 - A change takes effect only once it's saved. A list file with a mistake is reported by line, and is never written over.
+- The file is read again when a run, a review or the list screen opens. If it can't be, she goes on with the list that she had, and the review and the list screen say so.
 
 **Proposals**
 - There are at most twelve. Each has one to six words with no punctuation between them, helps in at least two places, and saves at least two keys over typing it in full.

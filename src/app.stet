@@ -25,7 +25,7 @@ pub data App {
   speed: Speed,
   book: Book,
   screen: Screen = :home,
-  // Why the last change to her list wasn't made.
+  // Why her list couldn't be changed or read again.
   problem: Text = "",
 }
 

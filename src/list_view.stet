@@ -43,6 +43,7 @@ pub fn show(edit state: App, list_path: Path) {
     )
   })
 
+  if browsing.dialog is none { show_problem(state) }
   if ui.is_pressed(:char('a'), help: "add") { browsing.dialog = :adding(Form {}) }
   if entries.get(browsing.selected) is some(entry) and ui.is_pressed(:char('x'), help: "delete") {
     browsing.dialog = :deleting(entry)
@@ -132,6 +133,16 @@ pub fn try_change(
 
   state.problem.clear()
   true
+}
+
+// She may have edited the file, or saved to it from another copy of the program. If it can't be
+// read, she goes on with the list that she had.
+pub fn reload(edit state: App, list_path: Path) {
+  state.problem.clear()
+  state.book = list_file.load(list_path) catch e {
+    state.problem = "This is your list as it was, since its file can't be read: {e}."
+    return
+  }
 }
 
 pub fn show_problem(state: App) {

@@ -2,6 +2,7 @@
 import extra/term_ui as ui
 import extra/tui { Frame, Run, Style }
 import ./app { App, Live }
+import ./list_view
 import ./look
 import ./practice { Keystroke, Practice }
 import ./score
@@ -15,7 +16,7 @@ const speaker_rows = 4
 // that the rows seldom shift under the typist.
 const wrap_step = 4000
 
-pub fn show(edit state: App) {
+pub fn show(edit state: App, list_path: Path) {
   :live(live) = edit state.screen else return
   if ui.every("clock", tick) { live.tick(ui.elapsed()) }
 
@@ -53,6 +54,7 @@ pub fn show(edit state: App) {
   // It takes a key that typing doesn't use to leave, so that her last words can't act as commands.
   if (live.is_paused or live.practice.is_over())
       and ui.is_pressed(:tab, help: "finish and review") {
+    list_view.reload(edit state, list_path)
     state.finish_run()
   }
 }

@@ -22,8 +22,8 @@ pub fn show(edit state: App, list_path: Path) {
     )
 
     match state.screen {
-      :home => home(edit state)
-      :live(_) => live_view.show(edit state)
+      :home => home(edit state, list_path)
+      :live(_) => live_view.show(edit state, list_path)
       :review(_) => review_view.show(edit state, list_path)
       :drill(_) => drill_view.show(edit state)
       :list(_) => list_view.show(edit state, list_path)
@@ -33,7 +33,7 @@ pub fn show(edit state: App, list_path: Path) {
   })
 }
 
-fn home(edit state: App) {
+fn home(edit state: App, list_path: Path) {
   talk = state.talk.value
   ui.panel("Ready when you are", height: :fill, gap: 1, padding: (2, 1), () => {
     ui.column(() => {
@@ -62,10 +62,18 @@ fn home(edit state: App) {
     }
   })
 
-  if ui.is_pressed(:enter, help: "start") { state.start(ui.elapsed()) }
+  if ui.is_pressed(:enter, help: "start") {
+    list_view.reload(edit state, list_path)
+    state.start(ui.elapsed())
+  }
+
   if ui.is_pressed(:left, help: "slower") { state.slow_down() }
   if ui.is_pressed(:right, help: "faster") { state.speed_up() }
-  if ui.is_pressed(:char('a'), help: "abbreviations") { state.screen = :list(app.Browsing {}) }
+  if ui.is_pressed(:char('a'), help: "abbreviations") {
+    list_view.reload(edit state, list_path)
+    state.screen = :list(app.Browsing {})
+  }
+
   if ui.is_pressed(:char('q'), help: "quit") { ui.quit() }
 }
 

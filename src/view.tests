@@ -121,6 +121,18 @@ test "a list that she has spoiled meanwhile isn't written over, and she's told t
   expect io.read_text("list") == "qs = quite so\nshopping\n"
 }
 
+test "a list that's spoiled between screens is reported, and she goes on with the one she had" {
+  var trainee = Trainee.new("Quite so.", [("qs", "quite so")])
+  io.save("list", "shopping\n")
+  screen = if each(true, false) { trainee.sit_out() } else { trainee.press("a") }
+  expect screen.contains("can't be read: line 1") and trainee.state.book.has("qs")
+
+  io.save("list", "bc = because\n")
+  _ = trainee.press(escape)
+  mended = trainee.press("a")
+  expect mended.contains("because") and not mended.contains("can't be read")
+}
+
 test "an abbreviation is deleted only after y" {
   var trainee = Trainee.new("Quite so.", [("qs", "quite so"), ("bc", "because")])
   _ = trainee.press("a{down}x{escape}")
