@@ -273,6 +273,11 @@ test "a numbered short form that saves more goes above the longer ones that were
   ]
 }
 
+test "a phrase isn't proposed a second time, though a numbered short form would be shorter" {
+  transcript = "cold map, calm map, cute map, cool map, city map, cave map, ".repeat(2)
+  expect advice_for(transcript).filter(row => row.contains("city")) == ["cmap = city map, 8"]
+}
+
 test "a row that overlaps no other phrase saves no more than the row above" (sitting: Sitting) {
   talk = sitting.talk()
   rows = advise(talk, sitting.book(), sitting.pace()).proposals
