@@ -278,6 +278,15 @@ test "a phrase isn't proposed a second time, though a numbered short form would 
   expect advice_for(transcript).filter(row => row.contains("city")) == ["cmap = city map, 8"]
 }
 
+test "each row is for a phrase that neither her list nor another row has" (sitting: Sitting) {
+  hers = sitting.book()
+  var known = Set.of(hers.entries().map(entry => entry.long.lower_ascii()))
+  for row in advise(sitting.talk(), hers, sitting.pace()).proposals {
+    expect not known.has(row.entry.long.lower_ascii())
+    known.add(row.entry.long.lower_ascii())
+  }
+}
+
 test "a row that overlaps no other phrase saves no more than the row above" (sitting: Sitting) {
   talk = sitting.talk()
   rows = advise(talk, sitting.book(), sitting.pace()).proposals
