@@ -81,15 +81,12 @@ fn choose_rows(take offered: List<Candidate>, talk: Talk, book: Book) -> Advice 
     // An estimate picks the phrase, but what's claimed for it is counted over the whole talk.
     // If the count finds nothing, she loses that one proposal and not her whole review.
     index = most_promising(candidates, plan.uses) else break
-    best = candidates[index]
+    best = candidates.remove(index)
     entry = best.entry else panic("only a short form can save keys")
     next = grown.plus([entry])
     next_plan = savings.plan(talk, next)
     keys_saved = next_plan.keys_saved() - plan.keys_saved()
-    if keys_saved <= 0 {
-      candidates.remove(index)
-      continue
-    }
+    if keys_saved <= 0 { continue }
 
     time_saved = best.key_time * keys_saved
     spec above = proposals
