@@ -246,6 +246,12 @@ test "what she adopts is drilled, in the speaker's own words" {
   expect trainee.press(escape).contains("1 abbreviation")
 }
 
+test "the answer isn't on the screen when the same card is asked again" {
+  var trainee = Trainee.new("Quite so.", [("qs", "quite so")])
+  again = trainee.press("a\rqs ")
+  expect again.contains("Type its short form") and not again.contains("qs")
+}
+
 test "her own abbreviations can be drilled, even ones that aren't in the talk" {
   var trainee = Trainee.new("Quite so.", [("qs", "quite so"), ("bc", "because")])
   expect trainee.press("ad").contains("Learned 0 of 2")
