@@ -252,6 +252,32 @@ test "the answer isn't on the screen when the same card is asked again" {
   expect again.contains("Type its short form") and not again.contains("qs")
 }
 
+type Reply = answer | fumble | peek
+type Replies = List<Reply> where it.size <= 12
+
+test "while she's asked to recall a phrase, no short form for it is on the screen" (
+  replies: Replies,
+) {
+  pairs = [("bc", "because"), ("cos", "because"), ("qs", "quite so")]
+  var trainee = Trainee.new("Quite so, because.", pairs[..each(1..=3)])
+  var screen = trainee.press("ad")
+  for reply in replies {
+    :drill(cards) = trainee.state.screen else panic("she hasn't left the drill")
+    card = cards.card() else break
+    if not card.is_revealed {
+      for (short, long) in pairs {
+        expect long != card.entry.long or not screen.words().has(short)
+      }
+    }
+
+    screen = trainee.press(match reply {
+      :answer => "{card.entry.short} "
+      :fumble => "oops "
+      :peek => "\t"
+    })
+  }
+}
+
 test "her own abbreviations can be drilled, even ones that aren't in the talk" {
   var trainee = Trainee.new("Quite so.", [("qs", "quite so"), ("bc", "because")])
   expect trainee.press("ad").contains("Learned 0 of 2")
