@@ -44,6 +44,6 @@ The brief leaves these open. Each has the answer that the program gives today.
 - A row counts only what it adds to her list and the rows above. The total for the ticked rows is counted afresh, so it may differ from their sum.
 
 **The drill**
-- A card that's just been adopted shows its answer the first time. A wrong answer, or asking to see it, starts the card over.
+- A card that's just been adopted shows its answer the first time. A wrong answer, or asking to see it, starts the card over. At no other time is the answer shown.
 
 **Exit codes** are 0 after `q`, 130 after Ctrl-C, 1 if a file or the terminal can't be used, and 2 for a wrong option.

@@ -11,7 +11,8 @@ pub const recalls_to_learn = 2
 
 pub data Card { entry: Entry, is_revealed: Bool, recalls: Size = 0 }
 
-pub type Feedback = right(Entry, Duration) | wrong(Text)
+// `right` has the phrase and not its short form, since the next card may be the same one.
+pub type Feedback = right(Text, Duration) | wrong(Text)
 
 pub type Drill {
   // The cards left in this round, with the one that's being asked at the end.
@@ -80,7 +81,7 @@ fn Drill.judge(edit self, book: Book, now: Duration) {
     return @reveal_answer()
   }
 
-  @feedback = :right(card.entry, now - @asked_at)
+  @feedback = :right(card.entry.long, now - @asked_at)
   @asked_at = now
   _ = @round.pop()
   if not card.is_revealed { card.recalls += 1 }

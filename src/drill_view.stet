@@ -76,9 +76,7 @@ fn flattened(chars: [Char]) -> Text { Text.from_chars(chars).replace("\n", " ") 
 
 fn show_feedback(feedback: Feedback) {
   match feedback {
-    :right(entry, time) => {
-      ui.text("Yes: {entry.short} → {entry.long}, in {look.seconds(time)}", style: look.good)
-    }
+    :right(phrase, time) => ui.text("Yes: {phrase}, in {look.seconds(time)}", style: look.good)
     :wrong(typed) => ui.text("No, it isn't {typed}.", style: look.bad)
   }
 }

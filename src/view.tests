@@ -238,7 +238,7 @@ test "what she adopts is drilled, in the speaker's own words" {
   _ = trainee.sit_out()
   expect trainee.press(" \r").contains("Type cm, then Space.")
   recall = trainee.press("cm ")
-  expect recall.contains("Yes: cm → cell membrane") and recall.contains("Type its short form")
+  expect recall.contains("Yes: cell membrane") and recall.contains("Type its short form")
   expect trainee.press("cm ")
     .contains("…said that a very thin cell membrane leaks. Cell membrane!…")
   expect trainee.press("cell ").contains("No, it isn't cell.")
