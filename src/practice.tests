@@ -84,6 +84,18 @@ test "her pace counts corrections, but not waits, expansions or words that weren
   expect practice.gauges().caught == 3 and practice.pace().usual_key_time() == 3s / 4
 }
 
+test "her pace leaves out a word that she never ended, and counts an apostrophe as a key" {
+  var practice = started("don't I")
+  for char in "don't I".chars {
+    practice.advance(300ms)
+    practice.press(:char(char), my_book())
+  }
+
+  practice.finish(my_book())
+  expect practice.gauges().caught == 2
+  expect practice.pace().key_time(["dont"]) == 300ms and practice.pace().key_time(["i"]) == 300ms
+}
+
 table Step | keys: Str {
   short    | "cm"
   letter   | "a"
