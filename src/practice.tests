@@ -96,6 +96,35 @@ test "her pace leaves out a word that she never ended, and counts an apostrophe 
   expect practice.pace().key_time(["dont"]) == 300ms and practice.pace().key_time(["i"]) == 300ms
 }
 
+table Said   | text: Str {
+  letter     | "I "
+  plain      | "leak "
+  apostrophe | "don't "
+  hyphens    | "up-to-date, "
+  quoted     | "('so') "
+}
+
+type Sentence = List<Said> where 1 <= it.size <= 4
+
+test "someone who types at a steady pace is measured at it, wherever she stops" (
+  sentence: Sentence,
+  untyped: u8,
+) {
+  transcript = sentence.map(said => said.text).join("")
+  typed = transcript[..transcript.size - untyped % transcript.size]
+  var practice = started(transcript)
+  for char in typed.chars {
+    practice.advance(100ms)
+    practice.press(:char(char), my_book())
+  }
+
+  practice.finish(my_book())
+  has_ended_a_word = typed.has(' ') or typed.has(',') or typed.has(')')
+  for cue in practice.cues.value {
+    expect practice.pace().key_time([cue.key]) == if has_ended_a_word { 100ms } else { 200ms }
+  }
+}
+
 table Step | keys: Str {
   short    | "cm"
   letter   | "a"
