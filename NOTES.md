@@ -38,7 +38,7 @@ The brief leaves these open. Each has the answer that the program gives today.
 
 **Proposals**
 - There are at most twelve, and none is for a phrase that her list or another row has. Each has one to six words with no punctuation between them, helps in at least two places, and saves at least two keys over typing it in full.
-- The time that one saves is its keys saved times her time per key in those words. That's measured on the words that she caught and typed in full, and is 200 ms if there are none.
+- The time that one saves is its keys saved times her time per key in those words. That's measured on the words that she caught, typed in full and ended herself, and is 200 ms if there are none.
 - Each row is the one that saves the most time, with the short form that it really gets and any Backspaces that it spares her. Ties go to more keys, then to fewer words, and then to the order in which the phrases were found. README.md says how overlaps are weighed.
 - Short forms are given out as the rows are chosen. A numbered one can be shorter than those that were given before it, so `cm2` may stand above `cmap`.
 - A row counts only what it adds to her list and the rows above. The total for the ticked rows is counted afresh, so it may differ from their sum.

@@ -1,27 +1,30 @@
 // How long the trainee takes over a key, in general and in each word that she has typed in full.
+import ./words
 
 // This is 60 words a minute, for someone who hasn't typed anything to go by.
 const assumed_key_time = 200ms
 
 // The time from a word's first letter to the key that ends it, corrections included.
-data Effort { time: Duration = 0s, letters: Size = 0 }
+data Effort { time: Duration = 0s, presses: Size = 0 }
 
 pub type Pace { overall: Effort = Effort {}, by_word: Map<Text, Effort> = Map() }
 
 pub fn Pace.new() -> Pace { Pace {} }
 
-pub fn Pace.record(edit self, key: Str, time: Duration) {
-  @overall.add(time, key.char_count())
-  @by_word.get_or_insert(key, Effort {}).add(time, key.char_count())
+// `word` is as she typed it, since its apostrophes and hyphens took time too.
+pub fn Pace.record(edit self, word: Str, time: Duration) {
+  chars = word.char_list()
+  @overall.add(time, chars.size)
+  @by_word.get_or_insert(words.key(chars), Effort {}).add(time, chars.size)
 }
 
-fn Effort.add(edit self, time: Duration, letters: Size) {
+fn Effort.add(edit self, time: Duration, presses: Size) {
   @time += time
-  @letters += letters
+  @presses += presses
 }
 
 pub fn Pace.usual_key_time(self) -> Duration {
-  if @overall.letters == 0 { assumed_key_time } else { @overall.time / @overall.letters }
+  if @overall.presses == 0 { assumed_key_time } else { @overall.time / @overall.presses }
 }
 
 // The time for a key in a phrase of these words. Each word also counts as typed once at her usual
@@ -34,8 +37,8 @@ pub fn Pace.key_time(self, keys: [Text]) -> Duration {
     letters = key.char_count()
     measured = @by_word.get(key) else Effort {}
     time = measured.time + @usual_key_time() * letters
-    phrase.add(time * letters / (measured.letters + letters), letters)
+    phrase.add(time * letters / (measured.presses + letters), letters)
   }
 
-  phrase.time / phrase.letters
+  phrase.time / phrase.presses
 }

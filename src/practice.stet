@@ -81,8 +81,12 @@ pub fn Practice.press(edit self, key: Keystroke, book: Book) {
   @apply(key, book)
 }
 
-// Nobody types a space after their last word, so this ends it for her.
-pub fn Practice.finish(edit self, book: Book) { @apply(:char(' '), book) }
+// Nobody types a space after their last word, so this ends it for her. That word isn't timed,
+// since it lacks a key that the others have.
+pub fn Practice.finish(edit self, book: Book) {
+  @word_begun_at = none
+  @apply(:char(' '), book)
+}
 
 // Edits the captions, forgets the words that this has reopened, and scores those that it has ended.
 fn Practice.apply(edit self, key: Keystroke, book: Book) {
@@ -204,7 +208,8 @@ pub fn Practice.pace(self) -> Pace {
   var measured = Pace.new()
   for pair in @matches {
     word = @typed[pair.caption]
-    if word.took is some(time) { measured.record(word.caption.key, time) }
+    time = word.took else continue
+    measured.record(Text.from_chars(@editor.chars[word.span.start..word.span.end]), time)
   }
 
   measured
