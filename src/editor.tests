@@ -25,6 +25,10 @@ test "a short form inside a longer word is left alone" {
   expect typed("{word} ") == "{word} "
 }
 
+test "a short form isn't ended by the invisible mark that Persian has inside its words" {
+  expect typed("cm\u{200c}s ") == "cm\u{200c}s "
+}
+
 test "a capital carries over" { expect typed("Cm. É ") == "Cell membrane. Énergie " }
 
 test "an expansion isn't expanded again" { expect typed("rec  ") == "cm  " }

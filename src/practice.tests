@@ -42,6 +42,12 @@ test "an abbreviation catches each word that it stands for" {
   expect practice.is_over()
 }
 
+test "a word with a typeset hyphen or apostrophe is caught by the ones on her keyboard" {
+  var practice = started("x\u{2011}ray don\u{2bc}t")
+  practice.type_keys("x-ray don't ")
+  expect practice.fates() == [:caught, :caught]
+}
+
 test "a word counts once it's ended, and no longer when it's reopened" {
   var practice = started("one two")
   practice.type_keys("one")
