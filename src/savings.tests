@@ -42,6 +42,35 @@ test "a short form that's also a real word costs a Backspace, unless a phrase co
   expect saved("so it is so", [("so", "someone"), ("si", "so it")]) == 2
 }
 
+// Each mark that can be inside a word, and what she might type for it.
+table Mark        | text: Str  | typed: Str {
+  hyphen_minus    | "-"        | "-"
+  hyphen          | "\u{2010}" | "-"
+  no_break_hyphen | "\u{2011}" | "-"
+  straight        | "'"        | "'"
+  curly           | "’"        | "'"
+  modifier        | "\u{2bc}"  | "'"
+  underscore      | "_"        | "_"
+  non_joiner      | "\u{200c}" | "\u{200c}"
+  zero_joiner     | "\u{200d}" | "\u{200d}"
+}
+
+type Marks = List<Mark> where 1 <= it.size <= 3
+
+test "a word is one word, and the same one, however the marks inside it are set" (marks: Marks) {
+  word = marks.map(mark => "cm{mark.text}").join("") + "cm"
+  talk = talk_of(word)
+  expect talk.words.map(said => said.key) == ["cm".repeat(marks.size + 1)]
+
+  // Her spelling of it is counted, and the short form inside it neither expands nor costs a key.
+  hers = marks.map(mark => "cm{mark.typed}").join("") + "cm"
+  expect saved(word, [("x", hers)]) == hers.char_count() - 1
+  book = book_of([("cm", "cell membrane")])
+  var editor = Editor.new()
+  for char in talk.chars { editor.press(char, book) }
+  expect editor.chars == talk.chars and keys_saved(talk, book) == 0
+}
+
 // With so few pieces, phrases often overlap, and short forms are often words of the talk.
 table Piece | text: Str {
   a         | "a "
