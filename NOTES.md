@@ -17,7 +17,7 @@ The brief leaves these open. Each has the answer that the program gives today.
 
 ## Other rules
 **Words**
-- A word is letters and digits, with any apostrophes, hyphens and underscores that touch them. So a short form doesn't expand in `cm's`, `x-cm` or `'cm'`.
+- A word is letters and digits, with any apostrophes, hyphens and underscores that touch them. So a short form doesn't expand in `cm's`, `x-cm` or `'cm'`. Typeset apostrophes and hyphens count as the keyboard's, and the zero-width joiner and non-joiner hold a word together too.
 - Scoring ignores capitals, punctuation and those joining marks. "Dont" catches "don't", but "x ray" doesn't catch "x-ray".
 - In a transcript, a blank line ends a paragraph, and `--` is a dash. Speakers' names and timestamps are spoken like any other words.
 

@@ -5,13 +5,22 @@ import unicode
 pub data Span { start: Size, end: Size } where start < end
 
 pub fn is_alphanumeric(char: Char) -> Bool {
-  unicode.is_letter(char)
+  (unicode.is_letter(char) and not is_apostrophe(char))
     or unicode.is_digit(char)
     or unicode.category(char) is :nonspacing_mark | :spacing_mark
 }
 
-// These hold a word together, so that "don't" and "x-ray" are each one word.
-pub fn is_joiner(char: Char) -> Bool { char is '\'' | '’' | '-' | '_' }
+// Unicode counts the last of these as a letter.
+fn is_apostrophe(char: Char) -> Bool { char is '\'' | '’' | '\u{2bc}' }
+
+// The keyboard's, a typesetter's, and one that doesn't break a line.
+fn is_hyphen(char: Char) -> Bool { char is '-' | '\u{2010}' | '\u{2011}' }
+
+// These hold a word together, so that "don't" and "x-ray" are each one word. The last two have no
+// width, and are typed inside words in Persian and in Indian scripts.
+pub fn is_joiner(char: Char) -> Bool {
+  is_apostrophe(char) or is_hyphen(char) or char is '_' | '\u{200c}' | '\u{200d}'
+}
 
 pub fn is_word_char(char: Char) -> Bool {
   claim if char is '\'' | '-' { result }
@@ -71,9 +80,9 @@ pub fn spans(chars: [Char]) -> List<Span> {
   found
 }
 
-// Gives capital and small letters one form, and curly and straight apostrophes too.
+// Gives capital and small letters one form, and so too every apostrophe and every hyphen.
 pub fn fold_char(char: Char) -> Char {
-  if char == '’' { '\'' } else { unicode.fold_char(char) }
+  if is_apostrophe(char) { '\'' } else if is_hyphen(char) { '-' } else { unicode.fold_char(char) }
 }
 
 pub fn fold(chars: [Char]) -> Text { Text.from_chars(chars.map(char => fold_char(char))) }
