@@ -48,6 +48,12 @@ test "a word with a typeset hyphen or apostrophe is caught by the ones on her ke
   expect practice.fates() == [:caught, :caught]
 }
 
+test "a ligature or an invisible character in the transcript costs her no word" {
+  var practice = started("\u{fb01}rst ⚠\u{fe0f} mem\u{2060}brane")
+  practice.type_keys("first membrane ")
+  expect practice.fates() == [:caught, :caught]
+}
+
 test "a word counts once it's ended, and no longer when it's reopened" {
   var practice = started("one two")
   practice.type_keys("one")

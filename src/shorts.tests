@@ -14,6 +14,10 @@ test "a word of the talk is passed over, in any case and as a part of another" {
   expect short_for("cell membrane", each("5 cm", "CM.", "'cm'", "cm-long", "cm's")) == "cmb"
 }
 
+test "a word of the talk is passed over, though it's set with a ligature" {
+  expect short_for("fluid", "8 \u{fb02} oz") == "fd"
+}
+
 test "a short form that she has is passed over" {
   expect short_for("cell membrane", "cmb", [("CM", "centimetre")]) == "cme"
 }
