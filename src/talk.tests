@@ -1,3 +1,4 @@
+import ./book { Entry }
 import ./helpers { talk_of }
 
 test "whitespace is tidied, and a blank line ends a paragraph" {
@@ -65,4 +66,27 @@ test "tidying a transcript loses no word, joins none and splits none" (
   talk = talk_of(first.text + rest.map(((gap, word)) => gap.text + word.text).join(""))
   keys = [first.key] + rest.map(((_, word)) => word.key)
   expect talk.words.map(word => word.key).join(" ") == keys.join(" ")
+}
+
+// The talk and her list have to agree, or a phrase that she has pasted wouldn't be found.
+fn expect_read_as(written: Str, typed: Str) {
+  expect Text.from_chars(talk_of(written).chars) == "{typed} "
+  expect Entry.new("x", written).long == typed
+}
+
+test "no invisible character is left to type, but for the two that are part of a spelling" {
+  for code in 0..=0x10ffff {
+    char = Char.of(u32(code)) else continue
+    if not unicode.is_default_ignorable(char) { continue }
+    written = "{char}a{char}b {char} c{char}"
+    expect_read_as(written, match char {
+      '\u{200b}' => "a b c"
+      '\u{200c}' | '\u{200d}' => written
+      else => "ab c"
+    })
+  }
+}
+
+test "every Latin ligature is read as its letters" {
+  expect_read_as("ﬀ ﬁ ﬂ ﬃ ﬄ ﬅ ﬆ ﬁ\u{301}", "ff fi fl ffi ffl st st fí")
 }
