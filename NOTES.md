@@ -20,6 +20,7 @@ The brief leaves these open. Each has the answer that the program gives today.
 - A word is letters and digits, with any apostrophes, hyphens and underscores that touch them. So a short form doesn't expand in `cm's`, `x-cm` or `'cm'`. Typeset apostrophes and hyphens count as the keyboard's, and the zero-width joiner and non-joiner hold a word together too.
 - Scoring ignores capitals, punctuation and those joining marks. "Dont" catches "don't", but "x ray" doesn't catch "x-ray".
 - In a transcript, a blank line ends a paragraph, and `--` is a dash. Speakers' names and timestamps are spoken like any other words.
+- In a transcript and in what a short form stands for, a ligature such as `ﬁ` is its letters, a zero-width space is a space, and other invisible characters are left out.
 
 **A run**
 - It starts after a count of three. A burst ends at punctuation, or after eight words, or after four if the next is a word such as "because".

@@ -17,7 +17,7 @@ pub fn Entry.new(short: Str, long: Str) -> Entry {
     fail Refusal.bad_short
   }
 
-  phrase = unicode.words(unicode.nfc(long)).list().join(" ")
+  phrase = unicode.words(words.typable(long)).list().join(" ")
   if phrase.is_empty() { fail Refusal.no_long }
   Entry { short: words.fold(letters), long: phrase }
 }

@@ -122,11 +122,10 @@ fn parts_of_words(chars: [Char]) -> Set<Text> {
 }
 
 fn tidied(transcript: Str) -> Text {
-  // A byte-order mark or a soft hyphen can't be seen or typed. Two hyphens are a typewriter's dash,
-  // which would otherwise join the words on either side.
-  visible = transcript.replace("\u{feff}", "").replace("\u{ad}", "").replace("--", "—")
+  // Two hyphens are a typewriter's dash, which would otherwise join the words on either side.
+  visible = words.typable(transcript).replace("--", "—")
   var text = ""
-  for line in unicode.nfc(visible).lines() {
+  for line in visible.lines() {
     pieces = unicode.split_where(line, char => is_blank(char)).filter(piece => not piece.is_empty())
     for piece in pieces { text.add("{piece} ") }
     if pieces.is_empty() and text.pop() is not none { text.push('\n') }

@@ -80,6 +80,23 @@ pub fn spans(chars: [Char]) -> List<Span> {
   found
 }
 
+// The text as a typist would copy it from the page, with no ligatures and nothing that can't be
+// seen. A zero-width space is a break between words.
+pub fn typable(text: Str) -> Text {
+  var plain = ""
+  for char in text.chars {
+    if char is 'ﬀ'..='ﬆ' {
+      plain.add(unicode.nfkc(Text.from_chars([char])))
+    } else if char == '\u{200b}' {
+      plain.push(' ')
+    } else if is_joiner(char) or not unicode.is_default_ignorable(char) {
+      plain.push_char(char)
+    }
+  }
+
+  unicode.nfc(plain)
+}
+
 // Gives capital and small letters one form, and so too every apostrophe and every hyphen.
 pub fn fold_char(char: Char) -> Char {
   if is_apostrophe(char) { '\'' } else if is_hyphen(char) { '-' } else { unicode.fold_char(char) }
