@@ -31,6 +31,10 @@ test "a short form isn't ended by the invisible mark that Persian has inside its
 
 test "a capital carries over" { expect typed("Cm. É ") == "Cell membrane. Énergie " }
 
+test "a short form expands when its accent comes as a key of its own" {
+  expect typed("e\u{301} E\u{301} ") == "énergie Énergie "
+}
+
 test "an expansion isn't expanded again" { expect typed("rec  ") == "cm  " }
 
 test "Backspace undoes an expansion, but only straight after it" {

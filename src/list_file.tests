@@ -13,6 +13,12 @@ test "a missing file is an empty list, and the first entry creates it" {
   expect io.read_text("list") == "cm = cell membrane\n"
 }
 
+test "a short form expands as she wrote it, though its capital and accent have no one character" {
+  short = "H\u{331}n"
+  saved = add("list", [Entry.new(short, "holiday")])
+  expect saved.expansion(short.char_list()) == "Holiday".char_list()
+}
+
 test "her own comments and spacing survive a change" {
   io.save("list", "\u{feff}# Biology\r\nBC=because\r\n\r\neq = a = b")
   expect add("list", [cm()]).entries()

@@ -18,6 +18,10 @@ test "a word of the talk is passed over, though it's set with a ligature" {
   expect short_for("fluid", "8 \u{fb02} oz") == "fd"
 }
 
+test "a word of the talk is passed over, though its capital and accent have no one character" {
+  expect short_for("\u{1e96}alva", "H\u{331}l") == "\u{1e96}a"
+}
+
 test "a short form that she has is passed over" {
   expect short_for("cell membrane", "cmb", [("CM", "centimetre")]) == "cme"
 }
