@@ -1,3 +1,4 @@
+import unicode
 import ./book { Entry }
 import ./editor { Editor }
 import ./helpers { book_of, talk_of }
@@ -69,6 +70,27 @@ test "a word is one word, and the same one, however the marks inside it are set"
   var editor = Editor.new()
   for char in talk.chars { editor.press(char, book) }
   expect editor.chars == talk.chars and keys_saved(talk, book) == 0
+}
+
+test "an accented letter is the same whole or in parts, and small or capital" {
+  for code in 0..=0x10ffff {
+    char = Char.of(u32(code)) else continue
+    whole = Text.from_chars([char])
+    parts = unicode.nfd(whole).char_list()
+    if parts.size == 1 or not unicode.is_letter(char) { continue }
+
+    capital = [unicode.upper_char(parts[0])] + parts[1..]
+    spellings = [whole, Text.from_chars(parts), Text.from_chars(capital)]
+    talk = talk_of(spellings.map(spelling => "{spelling}x {spelling}y").join(", "))
+    for spelling in spellings {
+      entry = Entry.new(spelling, "{spelling}x {spelling}y")
+      expect entry.short == Entry.new(whole, "x").short
+      expect entry.short == Entry.new(entry.short, "x").short
+      expect book_of([(whole, "x")]).expansion(spelling.char_list()) is not none
+      expect talk_of(spelling).has_word(Entry.new(whole, "x").short)
+      expect places(talk, entry.long).size == 3
+    }
+  }
 }
 
 // With so few pieces, phrases often overlap, and short forms are often words of the talk.
