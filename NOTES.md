@@ -18,6 +18,7 @@ The brief leaves these open. Each has the answer that the program gives today.
 ## Other rules
 **Words**
 - A word is letters and digits, with any apostrophes, hyphens and underscores that touch them. So a short form doesn't expand in `cm's`, `x-cm` or `'cm'`. Typeset apostrophes and hyphens count as the keyboard's, and the zero-width joiner and non-joiner hold a word together too.
+- An accented letter is the same whether it comes as one character or as a letter and an accent.
 - Scoring ignores capitals, punctuation and those joining marks. "Dont" catches "don't", but "x ray" doesn't catch "x-ray".
 - In a transcript, a blank line ends a paragraph, and `--` is a dash. Speakers' names and timestamps are spoken like any other words.
 - In a transcript and in what a short form stands for, a ligature such as `ﬁ` is its letters, a zero-width space is a space, and other invisible characters are left out.
@@ -31,7 +32,6 @@ The brief leaves these open. Each has the answer that the program gives today.
 
 **Abbreviations**
 - A short form is letters and digits, and matches with or without capitals. A capital first letter carries over to the expansion.
-- A few accented letters have a single character only when they're small, such as `ẖ`. A short form that's added with one expands only when that letter is typed small.
 - A short form that's also a word of the talk costs a Backspace there, which is taken off the savings.
 - An abbreviation that stands for no word at all, such as an arrow, expands but isn't counted in the savings.
 - A change takes effect only once it's saved. A list file with a mistake is reported by line, and is never written over.

@@ -59,10 +59,9 @@ fn plainest_spelling(talk: Talk, spans: [Span]) -> Text {
   first_word = letters[..letters.find(' ') else letters.size]
 
   // The capital stays if the word wouldn't match the talk without it. The small form of Turkish İ
-  // is a different letter when it's compared, and some small letters join with an accent after
-  // them.
+  // is a different letter when it's compared.
   small = unicode.lower_char(letters[0])
-  lowered = unicode.nfc(Text.from_chars([small] + first_word[1..])).char_list()
+  lowered = [small] + first_word[1..]
   has_capital = small != letters[0] and words.fold(lowered) == words.fold(first_word)
   if has_capital and starts_sentence(talk, plainest.start) and not is_name(talk, first_word) {
     letters[0] = small

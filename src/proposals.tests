@@ -316,7 +316,7 @@ test "a row that saves more only because of the one above stays below it" {
 }
 
 test "a word is proposed even if its first letter and accent would join without the capital" {
-  expect advice_for("H\u{331}anukkah. H\u{331}anukkah.") == ["\u{1e96}n = H\u{331}anukkah, 14"]
+  expect advice_for("H\u{331}anukkah. H\u{331}anukkah.") == ["\u{1e96}nk = \u{1e96}anukkah, 12"]
 }
 
 test "a phrase that turns out to save nothing is passed over, and the review goes on" {

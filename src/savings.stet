@@ -183,15 +183,30 @@ pub fn places(talk: Talk, phrase: Str) -> List<words.Span> {
       .first_where(span => not words.key(letters[span.start..span.end]).is_empty())
     else return []
   wanted = words.fold(letters)
+  breaks = letters.count(char => not is_word_char(char))
   chars = talk.chars
   talk.starts_of(words.fold(letters[first_word.start..first_word.end])).filter_map(at => {
     start = try Size.of(at - first_word.start)
-    end = start + letters.size
-    if end >= chars.size or is_word_char(chars[end]) { return none }
     if start > 0 and is_word_char(chars[start - 1]) { return none }
+    end = try end_after(breaks, chars, start)
     if words.fold(chars[start..end]) != wanted { return none }
     words.Span { start, end }
   })
+}
+
+// Where a phrase would end, if it has this many spaces and punctuation marks. Its length doesn't
+// tell, since a letter may take more characters as a capital.
+fn end_after(breaks: Size, chars: [Char], start: Size) -> Size? {
+  claim if result is some(end) { start <= end < chars.size and not is_word_char(chars[end]) }
+
+  var passed = 0
+  for at in start..chars.size {
+    if is_word_char(chars[at]) { continue }
+    if passed == breaks { return at }
+    passed += 1
+  }
+
+  none
 }
 
 fn count_inside(span: words.Span, positions: [Size]) -> Int {

@@ -99,10 +99,28 @@ pub fn typable(text: Str) -> Text {
 
 // Gives capital and small letters one form, and so too every apostrophe and every hyphen.
 pub fn fold_char(char: Char) -> Char {
-  if is_apostrophe(char) { '\'' } else if is_hyphen(char) { '-' } else { unicode.fold_char(char) }
+  if is_apostrophe(char) { return '\'' }
+  if is_hyphen(char) { return '-' }
+
+  // Unicode would turn this one accent, the Greek iota subscript, into a letter.
+  if char == '\u{345}' { char } else { unicode.fold_char(char) }
 }
 
-pub fn fold(chars: [Char]) -> Text { Text.from_chars(chars.map(char => fold_char(char))) }
+// An accent is joined to its letter first, in case it was typed apart. It's joined again afterward,
+// since a few accented letters, such as "ẖ", are one character only when they're small.
+pub fn fold(chars: [Char]) -> Text {
+  // Accents start at U+0300. Most words have none, and a review compares a great many.
+  if chars.all(char => char < '\u{300}') { return fold_each(chars) }
+
+  unicode.nfc(fold_each(unicode.nfc(Text.from_chars(chars)).char_list()))
+}
+
+fn fold_each(chars: [Char]) -> Text {
+  var folded = ""
+  for char in chars { folded.push_char(fold_char(char)) }
+
+  folded
+}
 
 // What a word is compared by when it's scored, so that "Dont" is as good as "don't". It's empty for
 // a lone dash or quote.
