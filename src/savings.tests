@@ -38,6 +38,10 @@ test "a phrase may start with a lone dash or quote, but needs a word to be count
   expect saved("up → down - out", [("ar", "→"), ("ln", "-")]) == 0
 }
 
+test "an abbreviation that stands for no word at all is counted too" {
+  expect saved("♪♪♪♪ Hello ♪♪♪♪ and ... so...", [("m", "♪♪♪♪"), ("e", "...")]) == 8
+}
+
 test "a short form that's also a real word costs a Backspace, unless a phrase covers it" {
   expect saved("so it is so", [("so", "someone")]) == -2
   expect saved("so it is so", [("so", "someone"), ("si", "so it")]) == 2
