@@ -122,10 +122,10 @@ type Phrase = List<Piece> where 1 <= it.size <= 3
 
 fn joined(pieces: [Piece]) -> Text { pieces.map(piece => piece.text).join("") }
 
-fn book_from(pairs: [(Short, Phrase)]) -> Book {
+fn book_from(pairs: [(Short, Phrase)], ending: Str) -> Book {
   var book = Book.new()
   for (short, phrase) in pairs {
-    entry = Entry.new(short.name, joined(phrase) + "a")
+    entry = Entry.new(short.name, joined(phrase) + ending)
     if not book.has(entry.short) { book.add(entry) }
   }
 
@@ -189,7 +189,7 @@ test "typing the talk takes exactly the keys that are claimed, and no way takes 
   pairs: List<(Short, Phrase)>,
 ) {
   // The talk has each phrase, so that they're all used.
-  book = book_from(pairs)
+  book = book_from(pairs, ending: each("a", "", "..."))
   talk = talk_of("{joined(pieces)}a {book.long_forms.values().join(" ")} {joined(pieces)}")
   (text, keys) = type_out(talk, book)
   expect text.lower_ascii() == Text.from_chars(talk.chars).lower_ascii()
