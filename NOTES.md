@@ -33,7 +33,6 @@ The brief leaves these open. Each has the answer that the program gives today.
 **Abbreviations**
 - A short form is letters and digits, and matches with or without capitals. A capital first letter carries over to the expansion.
 - A short form that's also a word of the talk costs a Backspace there, which is taken off the savings.
-- An abbreviation that stands for no word at all, such as an arrow, expands but isn't counted in the savings.
 - A change takes effect only once it's saved. A list file with a mistake is reported by line, and is never written over.
 - The file is read again when a run, a review or the list screen opens. If it can't be, she goes on with the list that she had, and the review and the list screen say so.
 

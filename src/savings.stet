@@ -177,21 +177,34 @@ pub fn places(talk: Talk, phrase: Str) -> List<words.Span> {
   }
 
   letters = phrase.char_list()
-
-  // A lone dash or quote isn't one of the talk's words, so the phrase can't be looked up by it.
-  first_word = words.spans(letters)
-      .first_where(span => not words.key(letters[span.start..span.end]).is_empty())
-    else return []
   wanted = words.fold(letters)
   breaks = letters.count(char => not is_word_char(char))
   chars = talk.chars
-  talk.starts_of(words.fold(letters[first_word.start..first_word.end])).filter_map(at => {
-    start = try Size.of(at - first_word.start)
+  possible_starts(talk, letters).filter_map(start => {
     if start > 0 and is_word_char(chars[start - 1]) { return none }
     end = try end_after(breaks, chars, start)
     if words.fold(chars[start..end]) != wanted { return none }
     words.Span { start, end }
   })
+}
+
+// A phrase is looked up by its first word, which a lone dash or quote isn't. One that has no word
+// is tried wherever its first mark is.
+fn possible_starts(talk: Talk, phrase: [Char]) -> List<Size> {
+  first_word =
+    words.spans(phrase).first_where(span => not words.key(phrase[span.start..span.end]).is_empty())
+  if first_word is some(word) {
+    return talk.starts_of(words.fold(phrase[word.start..word.end]))
+      .filter_map(at => Size.of(at - word.start))
+  }
+
+  mark = words.fold_char(phrase.first() else return [])
+  var starts = List<Size>()
+  for at, char in talk.chars {
+    if words.fold_char(char) == mark { starts.push(at) }
+  }
+
+  starts
 }
 
 // Where a phrase would end, if it has this many spaces and punctuation marks. Its length doesn't

@@ -33,7 +33,7 @@ test "a phrase may have punctuation of its own" {
   expect saved("For example, [laughter] for example. Laughter", pairs) == 18
 }
 
-test "a phrase may start with a lone dash or quote, but needs a word to be counted" {
+test "a phrase may start with a lone dash or quote, and one that's a single mark saves nothing" {
   expect saved("- next slide, - next slide", [("ns", "- next slide")]) == 20
   expect saved("up → down - out", [("ar", "→"), ("ln", "-")]) == 0
 }
