@@ -105,7 +105,7 @@ proof fn none_gains_more(best: [Int], possible: [Use], first: Int, other: [Use])
 proof fn order_is_ignored(talk: Talk, a: Book, b: Book) {
   require every short, long in a.long_forms { b.long_forms.get(short) == long }
   require every short, long in b.long_forms { a.long_forms.get(short) == long }
-  claim keys_saved(talk, a) == keys_saved(talk, b)
+  claim if keys_saved(talk, a) returns by_a and keys_saved(talk, b) returns by_b { by_a == by_b }
 
   prove every word in talk.words { is_clash(word, talk, a) == is_clash(word, talk, b) }
   prove every use: Use {
@@ -115,7 +115,16 @@ proof fn order_is_ignored(talk: Talk, a: Book, b: Book) {
   prove every short: Text { a.long_forms.get(short) == b.long_forms.get(short) }
   prove every use: Use { is_possible(use, talk, a) == is_possible(use, talk, b) }
 
-  (first, second) = (plan(talk, a), plan(talk, b))
-  prove total_gain(first.uses) <= total_gain(second.uses)
-  prove total_gain(second.uses) <= total_gain(first.uses)
+  if plan(talk, a) returns first and plan(talk, b) returns second {
+    prove total_gain(first.uses) <= total_gain(second.uses)
+    prove total_gain(second.uses) <= total_gain(first.uses)
+    prove talk.words.count(word => is_clash(word, talk, a))
+      == talk.words.count(word => is_clash(word, talk, b))
+    prove first.keys_saved() == second.keys_saved()
+    prove if keys_saved(talk, a) returns total { total == first.keys_saved() }
+    prove if keys_saved(talk, b) returns total { total == second.keys_saved() }
+  }
+
+  prove if keys_saved(talk, a) returns _ { plan(talk, a) returns _ }
+  prove if keys_saved(talk, b) returns _ { plan(talk, b) returns _ }
 }
