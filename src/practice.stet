@@ -110,12 +110,7 @@ fn Practice.apply(edit self, key: Keystroke, book: Book) {
     }
   }
 
-  while @typed.last() is some(last) and last.span.end >= unchanged {
-    invariant @typed.is_prefix_of(typed_before)
-    invariant every word in typed_before[@typed.size..] { word.span.end >= unchanged }
-
-    _ = @typed.pop()
-  }
+  while @typed.last() is some(last) and last.span.end >= unchanged { _ = @typed.pop() }
 
   proof kept_words(typed_before, @typed, before, @editor.chars, unchanged)
   begun_at = if @editor.has_just_expanded() { none } else { @word_begun_at }

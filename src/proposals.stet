@@ -99,7 +99,6 @@ fn choose_rows(take offered: List<Candidate>, talk: Talk, book: Book) -> Advice 
       book,
       next,
     )
-    prove every count in 0..=above.size { proposals[..count] == above[..count] }
     (grown, plan) = (next, next_plan)
     replace_taken(edit candidates, talk, grown)
   }

@@ -9,6 +9,7 @@ proof fn still_sound(before: [Proposal], rows: [Proposal], at: Int, talk: Talk, 
   claim are_sound(rows, talk, book)
 
   prove every count in 0..=rows.size { adds_up(rows[..count], talk, book) } by {
+    // The prover finds the first two cases by itself. They're here for the reader.
     if count < at {
       prove rows[..count] == before[..count]
     } else if count == at {
