@@ -6,6 +6,12 @@ The brief leaves these open. Each has the answer that the program gives today.
 - **May her own abbreviation be a word of the talk?** The brief forbids that only for proposals. Hers is accepted with a warning, since a list outlives any one talk.
 - **Is Shift a keystroke?** No. A character is one key, and capitals don't affect the score.
 - **Do two rows that both show "5.2 s" save the same time?** Only if they do before rounding. So the one with fewer keys can come first, if it saves a few hundredths more.
+- **Should scoring forgive punctuation that changes where a word ends?** Today it doesn't. "USA" doesn't catch "U.S.A.", nor "1000" "1,000", nor "H2O" "H₂O". Two hyphens typed with no space join two words, though in a transcript they're a dash, so "yes--no" catches neither. Forgiving these means letting one typed word catch several, and then "x ray" would presumably catch "x-ray" too.
+- **Is a closing single quote part of the word?** Yes, since it can't be told from the apostrophe of "students’". So a term that's always said in single quotes is proposed with one, as in `cm = cell membrane’`. The alternative is to ignore marks at a word's edge, and let `cm’` expand.
+- **Should capitals follow the talk's language?** Today one rule serves for all. So "ışık" doesn't catch Turkish "Işık", nor "straße" "STRASSE". It would take a setting for the language.
+- **Is it worth a slower review to weigh overlapping phrases exactly?** Today they're estimated, and the estimate can be low. With `cm = cell, membrane` and `m = membrane` in her list, "red cell" would save 2 keys on "red cell, membrane" said twice, and isn't proposed. An exact answer counts the whole talk again for each such phrase.
+- **Should a row stay if the rows below it take all of its places?** It does, since she may tick it alone. If "membrane" only follows "cell", "plasma" and "nuclear", it can head the table and yet add nothing once those three phrases are adopted. The total for the ticked rows is still right.
+- **May the usual list file be a link to somewhere else, such as a folder of dotfiles?** No, the program's limits refuse it at the start. A link that `--list` names is followed.
 
 ## Rules that must always hold
 1. A short form that's proposed to me is never one that I have, one that's proposed beside it, or a word in the talk.
@@ -24,7 +30,7 @@ The brief leaves these open. Each has the answer that the program gives today.
 - In a transcript and in what a short form stands for, a ligature such as `ﬁ` is its letters, a zero-width space is a space, and other invisible characters are left out.
 
 **A run**
-- It starts after a count of three. A burst ends at punctuation, or after eight words, or after four if the next is a word such as "because".
+- It starts after a count of three. A burst ends at a paragraph, at `—`, at one of `. ? ! … , ; :` beside a space, or after eight words, or after four if the next is a word such as "because".
 - A word counts when it's ended. It's dropped once a later word is caught, or ten seconds after it's said. Extra words cost nothing.
 - The delay is the age of the oldest word that's still waiting. Words that are still waiting when a run is cut short count neither way.
 - A faded word leaves `·` if it was caught, `×` if it was dropped and `_` if it's waiting.
@@ -44,6 +50,6 @@ The brief leaves these open. Each has the answer that the program gives today.
 - A row counts only what it adds to her list and the rows above. The total for the ticked rows is counted afresh, so it may differ from their sum.
 
 **The drill**
-- A card that's just been adopted shows its answer the first time. A wrong answer, or asking to see it, starts the card over. At no other time is the answer shown.
+- A card that's just been adopted shows its answer the first time. A wrong answer, or asking to see it, starts the card over. It's never shown while she's asked to recall it.
 
 **Exit codes** are 0 after `q`, 130 after Ctrl-C, 1 if a file or the terminal can't be used, and 2 for a wrong option.

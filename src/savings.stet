@@ -63,7 +63,7 @@ spec fn clashes_in(start: Int, end: Int, talk: Talk, book: Book) -> Int {
 
 spec fn covers(use: Use, word: Word) -> Bool { use.start <= word.span.start < use.end }
 
-// Returns the way of typing the talk that takes the fewest keys.
+// Returns the way of typing the talk that takes the fewest keys, without editing an expansion.
 pub fn plan(talk: Talk, book: Book) -> Plan {
   claim every use in result.uses { works(use, talk.chars, book) }
   claim are_apart(result.uses)
