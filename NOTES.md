@@ -1,18 +1,5 @@
 # Notes
 
-## Open questions
-The brief leaves these open. Each has the answer that the program gives today.
-- **Is "the time that a phrase costs" for the whole talk, or the part that she heard?** The whole talk, at the pace that she typed it, so that a short try at a long lecture still gives useful proposals.
-- **May her own abbreviation be a word of the talk?** The brief forbids that only for proposals. Hers is accepted with a warning, since a list outlives any one talk.
-- **Is Shift a keystroke?** No. A character is one key, and capitals don't affect the score.
-- **Do two rows that both show "5.2 s" save the same time?** Only if they do before rounding. So the one with fewer keys can come first, if it saves a few hundredths more.
-- **Should scoring forgive punctuation that changes where a word ends?** Today it doesn't. "USA" doesn't catch "U.S.A.", nor "1000" "1,000", nor "H2O" "H₂O". Two hyphens typed with no space join two words, though in a transcript they're a dash, so "yes--no" catches neither. Forgiving these means letting one typed word catch several, and then "x ray" would presumably catch "x-ray" too.
-- **Is a closing single quote part of the word?** Yes, since it can't be told from the apostrophe of "students’". So a term that's always said in single quotes is proposed with one, as in `cm = cell membrane’`. The alternative is to ignore marks at a word's edge, and let `cm’` expand.
-- **Should capitals follow the talk's language?** Today one rule serves for all. So "ışık" doesn't catch Turkish "Işık", nor "straße" "STRASSE". It would take a setting for the language.
-- **Is it worth a slower review to weigh overlapping phrases exactly?** Today they're estimated, and the estimate can be low. With `cm = cell, membrane` and `m = membrane` in her list, "red cell" would save 2 keys on "red cell, membrane" said twice, and isn't proposed. An exact answer counts the whole talk again for each such phrase.
-- **Should a row stay if the rows below it take all of its places?** It does, since she may tick it alone. If "membrane" only follows "cell", "plasma" and "nuclear", it can head the table and yet add nothing once those three phrases are adopted. The total for the ticked rows is still right.
-- **May the usual list file be a link to somewhere else, such as a folder of dotfiles?** No, the program's limits refuse it at the start. A link that `--list` names is followed.
-
 ## Rules that must always hold
 1. A short form that's proposed to me is never one that I have, one that's proposed beside it, or a word in the talk.
 2. An abbreviation expands only when it's the whole word, and never changes anything else that I've typed.
@@ -26,6 +13,8 @@ The brief leaves these open. Each has the answer that the program gives today.
 - A word is letters and digits, with any apostrophes, hyphens and underscores that touch them. So a short form doesn't expand in `cm's`, `x-cm` or `'cm'`. Typeset apostrophes and hyphens count as the keyboard's, and the zero-width joiner and non-joiner hold a word together too.
 - An accented letter is the same whether it comes as one character or as a letter and an accent.
 - Scoring ignores capitals, punctuation and those joining marks. "Dont" catches "don't", but "x ray" doesn't catch "x-ray".
+- It doesn't forgive punctuation that changes where a word ends. "USA" doesn't catch "U.S.A.", nor "H2O" "H₂O".
+- One rule for capitals serves every language. So "ışık" doesn't catch Turkish "Işık", nor "straße" "STRASSE".
 - In a transcript, a blank line ends a paragraph, and `--` is a dash. Speakers' names and timestamps are spoken like any other words.
 - In a transcript and in what a short form stands for, a ligature such as `ﬁ` is its letters, a zero-width space is a space, and other invisible characters are left out.
 
@@ -35,17 +24,21 @@ The brief leaves these open. Each has the answer that the program gives today.
 - The delay is the age of the oldest word that's still waiting. Words that are still waiting when a run is cut short count neither way.
 - A faded word leaves `·` if it was caught, `×` if it was dropped and `_` if it's waiting.
 - Pasted text is ignored. Scores and drill progress aren't saved.
+- A character is one key, here and in the savings. Shift isn't a keystroke.
 
 **Abbreviations**
 - A short form is letters and digits, and matches with or without capitals. A capital first letter carries over to the expansion.
-- A short form that's also a word of the talk costs a Backspace there, which is taken off the savings.
+- Her own short form may be a word of the talk, since a list outlives any one talk. She's warned of it, and it costs a Backspace there, which is taken off the savings.
 - A change takes effect only once it's saved. A list file with a mistake is reported by line, and is never written over.
 - The file is read again when a run, a review or the list screen opens. If it can't be, she goes on with the list that she had, and the review and the list screen say so.
 
 **Proposals**
 - There are at most twelve, and none is for a phrase that her list or another row has. Each has one to six words with no punctuation between them, helps in at least two places, and saves at least two keys over typing it in full.
-- The time that one saves is its keys saved times her time per key in those words. That's measured on the words that she caught, typed in full and ended herself, and is 200 ms if there are none.
+- The time that one saves is its keys saved in the whole talk, however little of it she heard, times her time per key in those words. That's measured on the words that she caught, typed in full and ended herself, and is 200 ms if there are none.
 - Each row is the one that saves the most time, with the short form that it really gets and any Backspaces that it spares her. Ties go to more keys, then to fewer words, and then to the order in which the phrases were found. README.md says how overlaps are weighed.
+- Times are compared before they're rounded. So of two rows that both show "5.2 s", the one with fewer keys can come first.
+- Phrases that overlap are chosen by an estimate, which keeps the review quick and can be low. With `cm = cell, membrane` and `m = membrane` in her list, "red cell" would save 2 keys on "red cell, membrane" said twice, and isn't proposed.
+- A row stays even if the rows below it take all of its places, since she may tick it alone.
 - Short forms are given out as the rows are chosen. A numbered one can be shorter than those that were given before it, so `cm2` may stand above `cmap`.
 - A row counts only what it adds to her list and the rows above. The total for the ticked rows is counted afresh, so it may differ from their sum.
 
