@@ -10,7 +10,7 @@ fn started(transcript: Str) -> Practice {
 }
 
 // In `keys`, < is Backspace and ^ deletes a word.
-fn Practice.type_keys(edit self, keys: Str) {
+fn Practice.type_keys(edit self, keys: Str, book: Book = my_book()) {
   for char in keys.chars {
     key: Keystroke = match char {
       '<' => :backspace
@@ -18,7 +18,7 @@ fn Practice.type_keys(edit self, keys: Str) {
       else => :char(char)
     }
 
-    @press(key, my_book())
+    @press(key, book)
   }
 }
 
@@ -68,6 +68,23 @@ test "undoing an expansion scores what was typed instead" {
   var practice = started("a cat and")
   practice.type_keys("a <")
   expect practice.fates() == [:caught, :waiting, :waiting]
+}
+
+test "two hyphens are a dash, and one still joins a word" {
+  for (keys, captions) in [
+    ("cm--", "cell membrane—"),
+    ("cm--<", "cm—"),
+    ("cm--<<", "cm"),
+    ("x-cm--", "x-cm—"),
+    ("a---b", "a—-b"),
+    ("cm-x ", "cm-x "),
+    ("cm-y<-", "cell membrane—"),
+    ("--", "—"),
+  ] {
+    var practice = started("Anything.")
+    practice.type_keys(keys, book_of([("cm", "cell membrane")]))
+    expect Text.from_chars(practice.editor.chars) == captions
+  }
 }
 
 test "a correction doesn't make the words before it late" {

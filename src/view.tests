@@ -171,6 +171,23 @@ test "the review reports the run, even one that's cut short" {
   expect trainee.press(" a\r{escape}").contains("Ready when you are")
 }
 
+test "a dash that's typed as two hyphens catches the words on both sides, and is two keys" {
+  var trainee = Trainee.new("the cell membrane--the border", [("cm", "cell membrane")])
+  _ = trainee.press("\r")
+  _ = trainee.wait(6s)
+  expect trainee.press("the cm--the border ").contains("│ the cell membrane—the border _")
+  screen = squeezed(trainee.press("\t"))
+  expect screen.contains("Caught 5 (100%) Dropped 0") and screen.contains("Keys pressed 19")
+  expect screen.contains("Your list saves 11 keys of the 29 in the whole talk.")
+}
+
+test "two hyphens stay as they are on the list screen and in the drill" {
+  var trainee = Trainee.new("Quite so.")
+  _ = trainee.press("aayn\ryes--no\r")
+  expect io.read_text("list") == "yn = yes--no\n"
+  expect trainee.press("\ryn--").contains("> yn--_")
+}
+
 test "the total is counted afresh for the proposals that are ticked" {
   var trainee = Trainee.new(lecture)
   screen = squeezed(trainee.sit_out())
