@@ -131,6 +131,8 @@ table Said   | text: Str {
   apostrophe | "don't "
   hyphens    | "up-to-date, "
   quoted     | "('so') "
+  dash       | "well--"
+  lone_dash  | "so -- "
 }
 
 type Sentence = List<Said> where 1 <= it.size <= 4
@@ -148,7 +150,7 @@ test "someone who types at a steady pace is measured at it, wherever she stops" 
   }
 
   practice.finish(my_book())
-  has_ended_a_word = typed.has(' ') or typed.has(',') or typed.has(')')
+  has_ended_a_word = [" ", ",", ")", "--"].any(ending => typed.contains(ending))
   for cue in practice.cues.value {
     expect practice.pace().key_time([cue.key]) == if has_ended_a_word { 100ms } else { 200ms }
   }
@@ -182,6 +184,59 @@ test "whatever she types, the words that are scored are those on the screen" (st
     expect gauges.caught == practice.fates().count(fate => fate is :caught)
     expect gauges.dropped == practice.fates().count(fate => fate is :dropped)
   }
+}
+
+test "whatever she types, two hyphens expand and score just as a dash does" (
+  steps: List<(Step, Bool)>,
+) {
+  var with_dashes = started("A cell--and a cell membrane--and a cell-a membrane - a cm.")
+  var with_hyphens = copy with_dashes, dashes = 0
+  for (step, has_dash) in steps {
+    if step is :wait {
+      with_dashes.advance(1500ms)
+      with_hyphens.advance(1500ms)
+    }
+
+    with_dashes.type_keys(step.keys)
+    with_hyphens.type_keys(step.keys)
+
+    // After a hyphen, the first of the two would make the dash.
+    if has_dash and with_dashes.editor.chars.last() != '-' {
+      with_dashes.type_keys("—")
+      with_hyphens.type_keys("--")
+      dashes += 1
+    }
+
+    expect with_hyphens.editor == with_dashes.editor
+    expect with_hyphens.fates() == with_dashes.fates()
+    expect with_hyphens.average_delay() == with_dashes.average_delay()
+    expect with_hyphens.keys_pressed == with_dashes.keys_pressed + dashes
+  }
+}
+
+table Scrap  | text: Str {
+  word       | "cell"
+  hyphen     | "-"
+  hyphens    | "--"
+  typeset    | "\u{2010}"
+  dash       | "—"
+  apostrophe | "'"
+  stop       | "."
+  spaced     | " b"
+}
+
+type Scraps = List<Scrap> where it.size <= 12
+
+test "someone who copies a transcript key for key gets the talk's text, and drops nothing" (
+  scraps: Scraps,
+) {
+  transcript = "So{scraps.map(scrap => scrap.text).join("")} "
+  var practice = started(transcript)
+  practice.advance(5s)
+  practice.type_keys(transcript, Book.new())
+
+  talk = talk_of(transcript)
+  expect practice.editor.chars == talk.chars and practice.gauges().caught == talk.words.size
 }
 
 const sample: [u8] = embed "../talks/cells.txt"
