@@ -24,7 +24,8 @@
 - The delay is the age of the oldest word that's still waiting. Words that are still waiting when a run is cut short count neither way.
 - A faded word leaves `·` if it was caught, `×` if it was dropped and `_` if it's waiting.
 - Pasted text is ignored. Scores and drill progress aren't saved.
-- A character is one key, here and in the savings. Shift isn't a keystroke.
+- A hyphen that's typed when the captions end in one takes that off, and acts as the key `—`. So `a---b` gives `a—-b`, and Backspace treats the dash as one character. As in a transcript, only the keyboard's hyphens make a dash. The drill and the list screen leave hyphens as they're typed.
+- A character is one key, here and in the savings, and Shift isn't a keystroke. A dash that's typed as two hyphens is two keys in her keys pressed and her pace, but the savings count the talk's dash as one.
 
 **Abbreviations**
 - A short form is letters and digits, and matches with or without capitals. A capital first letter carries over to the expansion.

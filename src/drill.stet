@@ -55,7 +55,7 @@ pub fn Drill.progress(self) -> (Size, Size) {
 pub fn Drill.press(edit self, key: Keystroke, book: Book, now: Duration) {
   if @round.is_empty() { return }
   match key {
-    :char(char) if words.is_word_char(char) => @answer.press(char, book)
+    :char(char) if words.is_word_char(char) => @answer.push(char)
     :char(_) => if not @answer.chars.is_empty() { @judge(book, now) }
     :backspace => _ = @answer.backspace()
     :delete_word => @answer.delete_word()

@@ -17,8 +17,14 @@ pub spec fn Editor.as_typed(self) -> [Char] {
   if @undo is some(undo) { @chars[..undo.start] + undo.typed } else { @chars }
 }
 
-pub fn Editor.press(edit self, char: Char, book: Book) {
-  spec before = old @chars
+// Two of the keyboard's hyphens are a dash, as they are in a transcript.
+pub fn Editor.would_make_dash(self, key: Char) -> Bool { key == '-' and @chars.last() == '-' }
+
+pub fn Editor.press(edit self, key: Char, book: Book) {
+  // All that's claimed of a second hyphen is what's claimed of a dash, without the first.
+  spec is_dash = key == '-' and (old @chars).last() == '-'
+  spec before = if is_dash { (old @chars)[..(old @chars).size - 1] } else { old @chars }
+  spec char = if is_dash { '—' } else { key }
   spec word_start = last_word_start(before)
   spec word = before[word_start..]
 
@@ -39,15 +45,27 @@ pub fn Editor.press(edit self, char: Char, book: Book) {
   claim if @undo is some(undo) { undo.start == word_start }
 
   @undo = none
-  if not is_word_char(char) {
+  var meant = key
+  if @would_make_dash(key) {
+    _ = @chars.pop()
+    meant = '—'
+  }
+
+  if not is_word_char(meant) {
     start = last_word_start(@chars)
     if book.expansion(@chars[start..]) is some(long) {
-      @undo = Undo { start, typed: @chars[start..] + [char] }
+      @undo = Undo { start, typed: @chars[start..] + [meant] }
       @chars.truncate(start)
       @chars.extend(long)
     }
   }
 
+  @chars.push(meant)
+}
+
+// Adds a character just as it is, with no expansion and no dash.
+pub fn Editor.push(edit self, char: Char) {
+  @undo = none
   @chars.push(char)
 }
 

@@ -64,7 +64,9 @@ table Piece | text: Str {
   stop      | "."
 }
 
-test "she can write any text, by a Backspace after each expansion" (pieces: List<Piece>) {
+test "she can write any text but two hyphens, by a Backspace after each expansion" (
+  pieces: List<Piece>,
+) {
   text = pieces.map(piece => piece.text).join("")
   book = book_of([("cm", "cell membrane"), ("é", "énergie"), ("rec", "cm")])
   var editor = Editor.new()
@@ -73,5 +75,5 @@ test "she can write any text, by a Backspace after each expansion" (pieces: List
     if editor.has_just_expanded() { _ = editor.backspace() }
   }
 
-  expect Text.from_chars(editor.chars) == text
+  expect Text.from_chars(editor.chars) == text.replace("--", "—")
 }

@@ -11,11 +11,13 @@ pub type Pace { overall: Effort = Effort {}, by_word: Map<Text, Effort> = Map() 
 
 pub fn Pace.new() -> Pace { Pace {} }
 
-// `word` is as she typed it, since its apostrophes and hyphens took time too.
-pub fn Pace.record(edit self, word: Str, time: Duration) {
+// `word` is as she typed it, since its apostrophes and hyphens took time too. So did any
+// `extra_keys`, beyond the one that it usually takes to end a word.
+pub fn Pace.record(edit self, word: Str, time: Duration, extra_keys: Size = 0) {
   chars = word.char_list()
-  @overall.add(time, chars.size)
-  @by_word.get_or_insert(words.key(chars), Effort {}).add(time, chars.size)
+  presses = chars.size + extra_keys
+  @overall.add(time, presses)
+  @by_word.get_or_insert(words.key(chars), Effort {}).add(time, presses)
 }
 
 fn Effort.add(edit self, time: Duration, presses: Size) {

@@ -16,8 +16,11 @@ pub const glimpse = 4s
 
 pub type Keystroke = char(Char) | backspace | delete_word
 
+// `extra_keys` is 1 if she ended the word with two hyphens, and not with a single key.
+type Timing { time: Duration, extra_keys: Size }
+
 // A caption, where its word is in the editor, and how long it took if she typed it in full.
-type Typed { caption: Caption, span: Span, took: Duration? }
+type Typed { caption: Caption, span: Span, took: Timing? }
 
 // A whole word that a later key has ended, and that's more than a lone dash or quote.
 spec fn is_scored(span: Span, chars: [Char]) -> Bool {
@@ -93,11 +96,12 @@ fn Practice.apply(edit self, key: Keystroke, book: Book) {
   spec before = @editor.chars
   spec typed_before = @typed
   var unchanged = words.last_word_start(@editor.chars)
+  is_dash = key is :char(pressed) and @editor.would_make_dash(pressed)
   match key {
     :char(char) => {
       is_between_words = unchanged == @editor.chars.size
       @editor.press(char, book)
-      if is_word_char(char) {
+      if is_word_char(char) and not is_dash {
         if is_between_words { @word_begun_at = @clock }
         proof same_words(@typed, before, @editor.chars)
         return
@@ -114,13 +118,15 @@ fn Practice.apply(edit self, key: Keystroke, book: Book) {
 
   proof kept_words(typed_before, @typed, before, @editor.chars, unchanged)
   begun_at = if @editor.has_just_expanded() { none } else { @word_begun_at }
-  take_in(edit @typed, @editor.chars, @last_key_at, begun_at.map(time => @last_key_at - time))
+  extra_keys = if is_dash { 1 } else { 0 }
+  took = begun_at.map(time => Timing { time: @last_key_at - time, extra_keys })
+  take_in(edit @typed, @editor.chars, @last_key_at, took)
   if words.last_word_start(@editor.chars) == @editor.chars.size { @word_begun_at = none }
   @matches = score.align(@cues.value, @typed.map(word => word.caption))
 }
 
 // Adds the words that have been ended since the last of those that are there.
-fn take_in(edit typed: List<Typed>, chars: [Char], at: Duration, took: Duration?) {
+fn take_in(edit typed: List<Typed>, chars: [Char], at: Duration, took: Timing?) {
   proved require are_words_of(typed, chars, typed.last()?.span.end else 0)
   claim are_words_of(typed, chars, chars.size)
   claim (old typed).is_prefix_of(typed)
@@ -203,8 +209,9 @@ pub fn Practice.pace(self) -> Pace {
   var measured = Pace.new()
   for pair in @matches {
     word = @typed[pair.caption]
-    time = word.took else continue
-    measured.record(Text.from_chars(@editor.chars[word.span.start..word.span.end]), time)
+    took = word.took else continue
+    spelling = Text.from_chars(@editor.chars[word.span.start..word.span.end])
+    measured.record(spelling, took.time, took.extra_keys)
   }
 
   measured

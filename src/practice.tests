@@ -174,8 +174,8 @@ test "whatever she types, the words that are scored are those on the screen" (st
     practice.type_keys(step.keys)
     if step is :wait { practice.advance(1500ms) }
 
-    shown = Text.from_chars(practice.editor.chars).replace(".", " ").replace("-", "")
-    pieces = shown.split(' ').list()
+    shown = Text.from_chars(practice.editor.chars).replace(".", " ").replace("—", " ")
+    pieces = shown.replace("-", "").split(' ').list()
     ended = pieces[..pieces.size - 1].filter(piece => not piece.is_empty())
     expect practice.typed.map(word => word.caption.key).join(" ") == ended.join(" ")
 
