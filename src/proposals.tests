@@ -45,6 +45,25 @@ test "a talk with no repeats gets no proposals, and one with many gets twelve" {
   expect advice_for(many).size == 12
 }
 
+// The whole review of a talk that she hasn't typed, with an empty list.
+fn rows_for(transcript: Str) -> List<Text> {
+  advise(talk_of(transcript), Book.new(), Pace.new()).proposals.map(row => {
+    "{row.entry.short} = {row.entry.long}, {row.times_said}×, {row.keys_saved}"
+  })
+}
+
+test "a name keeps its capital after a title or an initial" {
+  expect rows_for("We thank Dr. Okonkwo today. Please ask Prof. Okonkwo later.")
+    == ["okn = Okonkwo, 2×, 8"]
+  expect rows_for("It was John F. Kennedy today. Ask Robert F. Kennedy later.")
+    == ["knd = Kennedy, 2×, 8"]
+}
+
+test "a word that only ever starts a sentence is proposed in small letters" {
+  expect rows_for("It grew. Mitochondria make it. Mitochondria sell it.")
+    == ["mtc = mitochondria, 2×, 18"]
+}
+
 // Several of these are what would be invented for the others.
 table Piece | text: Str {
   cell      | "cell "
