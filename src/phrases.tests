@@ -30,6 +30,59 @@ test "a capital that only starts a sentence is dropped" {
   expect repeats("İzmir. İzmir") == ["İzmir 2"]
 }
 
+table Before | text: Str  | is_shortened: Bool {
+  doctor     | "Dr"       | true
+  mister     | "Mr"       | true
+  missus     | "Mrs"      | true
+  ms         | "Ms"       | true
+  professor  | "(Prof"    | true
+  saint      | "so—St"    | true
+  initial    | "F"        | true
+  initials   | "U.S"      | true
+  greek      | "Ω"        | true
+  accented   | "E\u{301}" | true
+  underlined | "H\u{331}" | true
+  plain      | "grew"     | false
+  small      | "dr"       | false
+  shouted    | "DR"       | false
+  longer     | "Profs"    | false
+  unlisted   | "Rev"      | false
+  joined     | "ex-Prof"  | false
+  quoted     | "'Dr"      | false
+  closed     | "Dr'"      | false
+  letter     | "f"        | false
+  digit      | "4"        | false
+  acronym    | "DNA"      | false
+  hyphenated | "type-A"   | false
+  numbered   | "B2"       | false
+}
+
+// Whether a sentence ends there, after most words and after a title or an initial.
+table Gap   | text: Str | ends: Bool | ends_if_shortened: Bool {
+  space     | " "       | false      | false
+  comma     | ", "      | false      | false
+  stop      | ". "      | true       | false
+  tight     | "."       | true       | false
+  wrapped   | ".\n"     | true       | false
+  bracketed | ".) “"    | true       | false
+  paragraph | ".\n\n"   | true       | true
+  apart     | " . "     | true       | true
+  outside   | "). "     | true       | true
+  dots      | "... "    | true       | true
+  asked     | ".? "     | true       | true
+  exclaimed | "! "      | true       | true
+  colon     | ": "      | true       | true
+}
+
+test "a word keeps its capital just if it's somewhere that doesn't start a sentence" {
+  (before, gap) = (each(Before.all), each(Gap.all))
+  place = "{before.text}{gap.text}Okonkwo spoke. "
+  transcript = each(place + place, "Okonkwo spoke. {place}", "{place} Okonkwo spoke.")
+  ends = if before.is_shortened { gap.ends_if_shortened } else { gap.ends }
+  name = if ends { "okonkwo" } else { "Okonkwo" }
+  expect repeats(transcript).has("{name} 2") and repeats(transcript).has("{name} spoke 2")
+}
+
 test "a phrase has six words at most" {
   found = repeats("a b c d e f g. a b c d e f g")
   expect found.has("b c d e f g 2") and not found.has("a b c d e f g 2")

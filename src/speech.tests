@@ -11,6 +11,10 @@ test "a burst ends at punctuation, but not inside a number" {
     == ["right", "it is 3 5 metres", "why", "you ask", "well"]
 }
 
+test "the full stop of a title or an initial ends a burst too" {
+  expect bursts("Ask Dr. Okonkwo or F. Kennedy") == ["ask dr", "okonkwo or f", "kennedy"]
+}
+
 test "a long clause is broken before a new thought, or else after eight words" {
   expect bursts("salt and water cross the wall because they are small")
     == ["salt and water cross the wall", "because they are small"]
