@@ -6,6 +6,9 @@ import ./words { Span }
 // A longer repeat is seldom something that she could recognize in time to abbreviate it.
 const max_words = 6
 
+// The full stop of one of these, or of an initial, doesn't end a sentence.
+const titles: List<Text> = ["Dr", "Mr", "Mrs", "Ms", "Prof", "St"]
+
 // `spans` are the places where it's said. They don't overlap, and there are at least two.
 pub data Phrase { text: Text, keys: List<Text>, spans: List<Span> }
 
@@ -82,5 +85,16 @@ fn is_name(talk: Talk, word: [Char]) -> Bool {
 
 fn starts_sentence(talk: Talk, at: Size) -> Bool {
   previous = talk.chars[..at].find_last_where(char => words.is_alphanumeric(char)) else return true
-  talk.chars[previous..at].any(char => char is '.' | '?' | '!' | ':' | '\n')
+  var end = previous + 1
+  if talk.chars[end] == '.' {
+    word = talk.chars[words.last_word_start(talk.chars[..end])..end]
+    if titles.has(Text.from_chars(word)) or is_initial(word) { end += 1 }
+  }
+
+  talk.chars[end..at].any(char => char is '.' | '?' | '!' | ':' | '\n')
+}
+
+// One capital letter, with any accents that don't join it.
+fn is_initial(word: [Char]) -> Bool {
+  unicode.is_upper(word[0]) and word[1..].all(char => words.is_accent(char))
 }

@@ -5,10 +5,10 @@ import unicode
 pub data Span { start: Size, end: Size } where start < end
 
 pub fn is_alphanumeric(char: Char) -> Bool {
-  (unicode.is_letter(char) and not is_apostrophe(char))
-    or unicode.is_digit(char)
-    or unicode.category(char) is :nonspacing_mark | :spacing_mark
+  (unicode.is_letter(char) and not is_apostrophe(char)) or unicode.is_digit(char) or is_accent(char)
 }
+
+pub fn is_accent(char: Char) -> Bool { unicode.category(char) is :nonspacing_mark | :spacing_mark }
 
 // Unicode counts the last of these as a letter.
 fn is_apostrophe(char: Char) -> Bool { char is '\'' | '’' | '\u{2bc}' }
