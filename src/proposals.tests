@@ -64,6 +64,18 @@ test "a word that only ever starts a sentence is proposed in small letters" {
     == ["mtc = mitochondria, 2×, 18"]
 }
 
+test "a phrase isn't proposed with the single quotes around it" {
+  straight = "Say 'cell membrane' now. Write 'cell membrane' too. "
+    + "A cell membrane leaks. My cell membrane holds."
+  expect rows_for(straight) == ["cm = cell membrane, 2×, 22"]
+  expect rows_for("We say ‘cell membrane’ here. They say ‘cell membrane’ too.")
+    == ["cl = cell, 2×, 4"]
+}
+
+test "an apostrophe inside a word doesn't stop it from being proposed" {
+  expect rows_for("We don't know. They don't care.") == ["dn = don't, 2×, 6"]
+}
+
 // Several of these are what would be invented for the others.
 table Piece | text: Str {
   cell      | "cell "

@@ -38,6 +38,10 @@ test "a phrase may start with a lone dash or quote, and one that's a single mark
   expect saved("up → down - out", [("ar", "→"), ("ln", "-")]) == 0
 }
 
+test "a phrase of her own is counted, though a word of it ends in an apostrophe" {
+  expect saved("Students’ union, students' union", [("su", "students’ union")]) == 26
+}
+
 test "an abbreviation that stands for no word at all is counted too" {
   expect saved("♪♪♪♪ Hello ♪♪♪♪ and ... so...", [("m", "♪♪♪♪"), ("e", "...")]) == 8
 }
