@@ -76,6 +76,39 @@ test "an apostrophe inside a word doesn't stop it from being proposed" {
   expect rows_for("We don't know. They don't care.") == ["dn = don't, 2×, 6"]
 }
 
+table Said | text: Str   | is_clean: Bool {
+  plain    | "membrane"  | true
+  inside   | "o'clock"   | true
+  hyphened | "pre-"      | true
+  opening  | "'cell"     | false
+  closing  | "students'" | false
+  both     | "'n'"       | false
+  doubled  | "don't''"   | false
+  alone    | "'"         | false
+}
+
+type Sentence = List<Said> where it.size <= 8
+
+test "the phrases on offer are all those with no apostrophe at the edge of a word" (
+  sentence: Sentence,
+) {
+  var clean = Set<Text>()
+  for start in 0..sentence.size {
+    for end in start + 1..=min(start + 6, sentence.size) {
+      run = sentence[start..end]
+      if run.all(said => said.is_clean) { clean.add(run.map(said => said.text).join(" ")) }
+    }
+  }
+
+  apostrophe = each("'", "’", "\u{2bc}")
+  text = sentence.map(said => said.text).join(" ").replace("'", apostrophe)
+  talk = talk_of("So, {text}, {text}.")
+  expect Set.of(phrases.repeated(talk).map(phrase => phrase.text.replace(apostrophe, "'"))) == clean
+  for row in advise(talk, Book.new(), Pace.new()).proposals {
+    expect clean.has(row.entry.long.replace(apostrophe, "'"))
+  }
+}
+
 // Several of these are what would be invented for the others.
 table Piece | text: Str {
   cell      | "cell "
