@@ -12,9 +12,10 @@ const titles: List<Text> = ["Dr", "Mr", "Mrs", "Ms", "Prof", "St"]
 // `spans` are the places where it's said. They don't overlap, and there are at least two.
 pub data Phrase { text: Text, keys: List<Text>, spans: List<Span> }
 
-// A phrase is words with only a space between each and the next.
+// A phrase is words with only a space between each and the next, and no apostrophe at their edges.
 pub fn repeated(talk: Talk) -> List<Phrase> {
   var found = List<Phrase>(), firsts = List.filled_by(talk.words.size, index => Size(index))
+  firsts.retain(first => not has_outer_apostrophe(talk, first))
   for size in 1..=max_words {
     var by_spelling = Map<Text, List<Size>>()
     for first in firsts {
@@ -41,7 +42,15 @@ fn span_of(talk: Talk, first: Size, size: Int) -> Span {
 }
 
 fn runs_on(talk: Talk, index: Size) -> Bool {
-  index + 1 < talk.words.size and talk.gap_after(index) == [' ']
+  index + 1 < talk.words.size
+    and talk.gap_after(index) == [' ']
+    and not has_outer_apostrophe(talk, index + 1)
+}
+
+// One that begins or ends a word may be a quote mark, which doesn't belong in her captions.
+fn has_outer_apostrophe(talk: Talk, index: Size) -> Bool {
+  span = talk.words[index].span
+  words.is_apostrophe(talk.chars[span.start]) or words.is_apostrophe(talk.chars[span.end - 1])
 }
 
 fn without_overlaps(spans: [Span]) -> List<Span> {

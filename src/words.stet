@@ -11,7 +11,7 @@ pub fn is_alphanumeric(char: Char) -> Bool {
 pub fn is_accent(char: Char) -> Bool { unicode.category(char) is :nonspacing_mark | :spacing_mark }
 
 // Unicode counts the last of these as a letter.
-fn is_apostrophe(char: Char) -> Bool { char is '\'' | '’' | '\u{2bc}' }
+pub fn is_apostrophe(char: Char) -> Bool { char is '\'' | '’' | '\u{2bc}' }
 
 // The keyboard's, a typesetter's, and one that doesn't break a line.
 fn is_hyphen(char: Char) -> Bool { char is '-' | '\u{2010}' | '\u{2011}' }
