@@ -1,7 +1,9 @@
 // These tests run the real main on a simulated machine, where waiting takes no time.
 import tasks
 import extra/tui
-import server/scenarios { HostProcess, becomes_true, run_command, start_command, write_file }
+import server/scenarios {
+  HostProcess, becomes_true, read_file, run_command, start_command, write_file,
+}
 
 const transcript = "The cell membrane leaks. The cell membrane heals."
 
@@ -74,5 +76,23 @@ test "it says why it can't start" with scenarios {
     expect_refusal("talk.txt --list blank.txt", 1, "line 1: say what the short form stands for")
     expect_refusal("talk.txt --wpm 0", 2, "--wpm")
     expect_refusal("talk.txt", 1, "can't use the terminal")
+  })
+}
+
+test "a list with carriage returns alone for line ends is refused, and left as it was"
+    with scenarios {
+  with_machine(() => {
+    for text in ["cm = cell membrane\rbc = because\r", "# Biology\rcm = cell membrane\r"] {
+      write_file("mine.txt", text)
+      expect_refusal("talk.txt --list mine.txt", 1, "line 1: the line ends")
+      expect read_file("mine.txt") == text
+    }
+  })
+}
+
+test "a list opens with CRLF, and with a carriage return at its very end" with scenarios {
+  with_machine(() => {
+    write_file("mine.txt", "cm = cell membrane\r\nbc = because\r")
+    press(launch("talk.txt --list mine.txt"), "\rcm bc!", "cell membrane because!")
   })
 }
