@@ -98,6 +98,59 @@ test "the file agrees with a plain list, whatever is added and deleted" (steps: 
   }
 }
 
+type Line = entry | comment | blank
+
+// Each is one line end or more, to someone who looks at the file in an editor.
+table Ending | text: Str      | line_feeds: Int {
+  lf         | "\n"           | 1
+  crlf       | "\r\n"         | 1
+  cr         | "\r"           | 0
+  padded_cr  | " \r\t"        | 0
+  doubled    | "\r\r\n"       | 1
+  reversed   | "\n\r"         | 1
+  wide_space | "\r\u{a0}\r\n" | 1
+}
+
+type Lines = List<(Line, Ending)> where it.size <= 6
+
+test "whatever its line ends, a file gives every abbreviation that she sees in it, or is refused" (
+  lines: Lines,
+) {
+  var text = each("", "\u{feff}") + "", seen = List<Entry>()
+  var line_number = 1, written_on = List<Int>()
+  for index, (line, ending) in lines {
+    if line is not :blank { written_on.push(line_number) }
+    if line is :entry { seen.push(Entry.new("w{index}", "word")) }
+    text.add(match line {
+      :entry => "w{index} = word"
+      :comment => "# Biology"
+      :blank => ""
+    })
+
+    // The file takes a line of wide spaces for a mistake, so they only follow other text.
+    text.add(if line is :blank { ending.text.replace("\u{a0}", "") } else { ending.text })
+    line_number += ending.line_feeds
+  }
+
+  io.save("list", text)
+  if written_on.first_where(number => written_on.count(other => other == number) > 1)
+      is some(shared) {
+    expect load("list") fails Damaged { line_number: named, reason }
+      and named == shared
+      and reason.contains("line ends")
+    expect add("list", [cm()]) fails Damaged { .. }
+    for entry in seen { expect remove("list", entry) fails Damaged { .. } }
+    expect io.read_text("list") == text
+    return
+  }
+
+  expect load("list").entries() == seen
+  expect add("list", [cm()]).entries() == seen + [cm()]
+  for index, entry in seen {
+    expect remove("list", entry).entries() == seen[index + 1..] + [cm()]
+  }
+}
+
 test "any entry reads back as it was saved" (letters: List<Char>, long: Text) {
   short = Text.from_chars(letters.filter(char => words.is_alphanumeric(char))) + "x"
   entry = Entry.new(short, long) catch book.Refusal.no_long { return }
