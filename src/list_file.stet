@@ -3,6 +3,7 @@
 // lines that the file has at that moment, and leaves the others as they are.
 import io
 import system
+import unicode
 import ./book { Book, Entry }
 
 pub data Damaged { line_number: Int, reason: Text }
@@ -142,6 +143,9 @@ fn parse_line(line: Str) -> Entry? {
   // A byte-order mark may start any line of a file that was joined from several.
   var content = line
   while content.strip_prefix("\u{feff}") is some(rest) { content = rest }
+
+  // She sees two lines here, so taking them as one would hide the second, or delete it too.
+  if unicode.trim(content).has('\r') { fail book.Refusal.line_ends }
 
   content = content.trim()
   if content.is_empty() or content.starts_with("#") { return none }
