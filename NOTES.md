@@ -32,6 +32,7 @@
 - Her own short form may be a word of the talk, since a list outlives any one talk. She's warned of it, and it costs a Backspace there, which is taken off the savings.
 - A change takes effect only once it's saved. A list file with a mistake is reported by line, and is never written over.
 - It's a mistake if a line, even a comment, has a carriage return with something other than whitespace both before and after it. The report blames the line ends.
+- The usual list file can't be a link to another folder, even if `--list` names it. Any other link that `--list` names is followed.
 - The file is read again when a run, a review or the list screen opens. If it can't be, she goes on with the list that she had, and the review and the list screen say so.
 
 **Proposals**
