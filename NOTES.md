@@ -1,5 +1,11 @@
 # Notes
 
+## Open questions
+Each is a place where the ticket's rule for a miss would break rule 7, so rule 7 was kept.
+- **Is a phrase still a miss if it has two spaces or a line break inside?** A transcript's would be tidied away, but the short form wouldn't give the same captions. For now it isn't one.
+- **Is it one if it's right up against an expansion?** With `eg = for example,` and `lg = [laughter]`, both `for example,lg ` and `eg[laughter] ` give "for example,[laughter]". Using the other short form too would take extra keys, since none stands between them to expand the first. For now neither has a miss.
+- **What does it cost if she typed it in fewer characters than her list has?** A few accented letters are one character when small and two as capitals. For now the shorter length counts.
+
 ## Rules that must always hold
 1. A short form that's proposed to me is never one that I have, one that's proposed beside it, or a word in the talk.
 2. An abbreviation expands only when it's the whole word, and never changes anything else that I've typed.
@@ -7,6 +13,8 @@
 4. Each word that's spoken is caught, dropped or still waiting, and only one of those. I'm credited only for words that I typed, in order and in time.
 5. An abbreviation that I've saved is never lost or replaced unless I delete it.
 6. Where phrases overlap neither each other nor one in my list, no row of the review saves more time than a row above it, and none that's left out would save more in the last row's place.
+7. If I'm told that my misses cost so many keys, I really could have typed the same captions, capitals aside, in at least that many fewer.
+8. Every word of the talk is in just one passage, and a run never scores or re-marks a word outside what it plays.
 
 ## Other rules
 **Words**
@@ -27,13 +35,28 @@
 - A hyphen that's typed when the captions end in one takes that off, and acts as the key `—`. So `a---b` gives `a—-b`, and Backspace treats the dash as one character. As in a transcript, only the keyboard's hyphens make a dash. The drill and the list screen leave hyphens as they're typed.
 - A character is one key, here and in the savings, and Shift isn't a keystroke. A dash that's typed as two hyphens is two keys in her keys pressed and her pace, but the savings count the talk's dash as one.
 
+**Passages**
+- A passage ends with its paragraph. It also ends with a burst, if it then has 40 words or more and the burst ends at one of `. ? ! …`, or if it then has 80 or more. So the full stop of "Dr." can end one.
+- A run of part of the talk lasts as long as its own words take at her speed. Its review scores that run alone, but the proposals and what her list saves cover the whole talk.
+- Each word keeps the result of the latest run that caught or dropped it, until she quits. A run that never said it, or was cut short while it was waiting, leaves that as it was.
+- The list opens on the passage of the last word said, even one that was left waiting, or else on the first. A run that's cut short in the count of three says none.
+- `w` takes the earliest on a tie, and does nothing if no word is dropped.
+- Esc goes back to the first screen, or to the review as she left it. Playing a passage gives that review up.
+
+**Misses**
+- A miss is a place in the run's final captions where one of her phrases stands as it would for savings, and she typed every character of it by hand. Whether those words were caught doesn't matter.
+- A character from an expansion stays so until it's deleted, and so does a dash that's made from its hyphen. What Backspace puts back when it undoes an expansion is as it was before.
+- A miss costs its phrase's length less its short form's, and counts only if that's above zero. Where misses overlap, or have no key between them, the choice that costs most is counted.
+- An abbreviation counts only if she had it during the run, and still has it unchanged when the review opens.
+- They're listed with the most keys first, and ties go in her list's order. Leaving that list, or its drill, goes back to the review with her ticks kept.
+
 **Abbreviations**
 - A short form is letters and digits, and matches with or without capitals. A capital first letter carries over to the expansion.
 - Her own short form may be a word of the talk, since a list outlives any one talk. She's warned of it, and it costs a Backspace there, which is taken off the savings.
 - A change takes effect only once it's saved. A list file with a mistake is reported by line, and is never written over.
 - It's a mistake if a line, even a comment, has a carriage return with something other than whitespace both before and after it. The report blames the line ends.
 - The usual list file can't be a link to another folder, even if `--list` names it. Any other link that `--list` names is followed.
-- The file is read again when a run, a review or the list screen opens. If it can't be, she goes on with the list that she had, and the review and the list screen say so.
+- The file is read again when a run, a review or the list screen opens, but not when she comes back to a review. If it can't be, she goes on with the list that she had, and the review and the list screen say so.
 
 **Proposals**
 - There are at most twelve, and none is for a phrase that her list or another row has. Each has one to six words with no punctuation between them, helps in at least two places, and saves at least two keys over typing it in full.
@@ -49,5 +72,7 @@
 
 **The drill**
 - A card that's just been adopted shows its answer the first time. A wrong answer, or asking to see it, starts the card over. It's never shown while she's asked to recall it.
+
+**Every screen** fits 80 by 24, the review with all twelve proposals.
 
 **Exit codes** are 0 after `q`, 130 after Ctrl-C, 1 if a file or the terminal can't be used, and 2 for a wrong option.
