@@ -14,11 +14,11 @@ pub spec fn are_in_order(cues: [Cue]) -> Bool {
 }
 
 // Time is counted in beats, each as long as it takes to say a letter.
-table Pause | beats: Int {
-  breath    | 6
-  clause    | 9
-  sentence  | 16
-  paragraph | 26
+pub table Pause | beats: Int {
+  breath        | 6
+  clause        | 9
+  sentence      | 16
+  paragraph     | 26
 }
 
 const max_burst_words = 8
@@ -64,7 +64,8 @@ pub fn schedule(talk: Talk, speed: Speed) -> List<Cue> {
 
 pub fn length(talk: Talk, speed: Speed) -> Duration { 1m * talk.words.size / speed }
 
-fn pause_after(talk: Talk, index: Size, burst_words: Int) -> Pause? {
+// The pause that ends a burst at this word, if any. `burst_words` counts the word itself.
+pub fn pause_after(talk: Talk, index: Size, burst_words: Int) -> Pause? {
   gap = talk.gap_after(index)
   if gap.has('\n') { return :paragraph }
 

@@ -4,6 +4,11 @@ import ./words { Span }
 
 pub data Word { span: Span, key: Text }
 
+// The talk's words from `first` up to `end`.
+pub data Stretch { first: Size, end: Size } where first < end
+
+pub fn Stretch.size(self) -> Size { @end - @first }
+
 pub type Talk {
   // What a typist would type to copy the talk. Each stretch of whitespace is one character, which
   // is a line break after a paragraph and a space elsewhere. The text ends in one.
