@@ -5,7 +5,7 @@ import ./drill { Drill }
 import ./practice { Practice }
 import ./review { Review }
 import ./speech { Speed }
-import ./talk { Talk }
+import ./talk { Stretch, Talk }
 
 const speed_step = 10
 
@@ -43,8 +43,8 @@ pub fn App.slow_down(edit self) {
   if @speed > speed_step { @speed -= speed_step }
 }
 
-pub fn App.start(edit self, now: Duration) {
-  @screen = :live(Live { practice: Practice.new(@talk.value, @speed), last_tick: now })
+pub fn App.start(edit self, played: Stretch, now: Duration) {
+  @screen = :live(Live { practice: Practice.new(@talk.value, played, @speed), last_tick: now })
 }
 
 pub fn App.finish_run(edit self) {

@@ -20,7 +20,7 @@ pub fn show(edit state: App, list_path: Path) {
   :live(live) = edit state.screen else return
   if ui.every("clock", tick) { live.tick(ui.elapsed()) }
 
-  length = speech.length(state.talk.value, state.speed)
+  length = speech.length(live.practice.played, state.speed)
   heard = live.practice.clock.clamp(0s, length)
   ui.row(gap: 2, () => {
     ui.label("{state.speed} words a minute", style: look.muted)
@@ -73,8 +73,9 @@ fn speaker(talk: Talk, live: Live) -> List<Run> {
   practice = live.practice
   if live.is_paused { return [Run { text: "Paused.", style: look.warning }] }
   if practice.is_over() {
+    what = if practice.played.end == talk.words.size { "talk" } else { "passage" }
     return [
-      Run { text: "That's the end of the talk. Press Tab for your review.", style: look.accent },
+      Run { text: "That's the end of the {what}. Press Tab for your review.", style: look.accent },
     ]
   }
 
@@ -106,7 +107,7 @@ fn spoken_word(talk: Talk, practice: Practice, index: Size) -> Run {
     :waiting => (look.strong, '_')
   }
 
-  text = talk.punctuated(index).replace("\n", " ")
+  text = talk.punctuated(practice.played.first + index).replace("\n", " ")
   if practice.is_visible(index) { return Run { text, style } }
   marks = text.char_list().map(char => if char == ' ' { char } else { mark })
   Run { text: Text.from_chars(marks), style: Style { ..style, bold: false, dim: true } }

@@ -37,7 +37,7 @@ type Clauses = List<(u8, Ending)> where 1 <= it.size <= 12
 
 test "a passage ends with the first burst that may end it" (clauses: Clauses) {
   talk = talk_of(clauses.map(((size, end)) => "word ".repeat(size % 50) + "end{end.text}").join(""))
-  cues = speech.schedule(talk, 100)
+  cues = speech.schedule(talk, talk.whole(), 100)
   var expected: List<Size> = [0]
   for index in 0..cues.size {
     expected[expected.size - 1] += 1

@@ -1,4 +1,5 @@
-// One try at keeping up with a talk. It keeps a clock of its own, which the caller moves on.
+// One try at keeping up with a talk, or with part of it. It keeps a clock of its own, which the
+// caller moves on.
 part proofs/practice
 
 import ./book { Book }
@@ -6,7 +7,7 @@ import ./editor { Editor }
 import ./pace { Pace }
 import ./score { Caption, Fate, Gauges, Match }
 import ./speech { Cue, Speed }
-import ./talk { Talk }
+import ./talk { Stretch, Talk }
 import ./words { Span, is_word_char }
 
 pub const countdown = 3s
@@ -46,9 +47,11 @@ spec fn are_words_of(typed: [Typed], chars: [Char], end: Int) -> Bool {
 }
 
 pub type Practice {
+  pub readonly played: Stretch,
+  // These are counted from the first word that's played.
   pub readonly cues: Frozen<List<Cue>>,
   pub readonly editor: Editor = Editor.new(),
-  // The talk starts at 0.
+  // The first word is said at 0.
   pub readonly clock: Duration = -countdown,
   pub readonly keys_pressed: Size = 0,
   last_key_at: Duration = -countdown,
@@ -57,6 +60,7 @@ pub type Practice {
   typed: List<Typed> = [],
   matches: List<Match> = [],
 }
+  claim @cues.value.size == @played.size()
   claim are_words_of(@typed, @editor.chars, @editor.chars.size)
   claim speech.are_in_order(@cues.value) and score.are_in_order(@matches)
   claim every pair in @matches {
@@ -64,8 +68,14 @@ pub type Practice {
   }
   claim @last_key_at <= @clock and every word in @typed { word.caption.at <= @clock }
 
-pub fn Practice.new(talk: Talk, speed: Speed) -> Practice {
-  Practice { cues: Frozen.of(speech.schedule(talk, speed)) }
+pub fn Practice.new(talk: Talk, played: Stretch, speed: Speed) -> Practice {
+  require played.end <= talk.words.size
+
+  // The words that can be scored are just those that are played.
+  claim result.played == played
+  claim every index, cue in result.cues.value { cue.key == talk.words[played.first + index].key }
+
+  Practice { played, cues: Frozen.of(speech.schedule(talk, played, speed)) }
 }
 
 pub fn Practice.advance(edit self, time: Duration) {

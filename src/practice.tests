@@ -2,9 +2,11 @@ import ./helpers { book_of, talk_of }
 
 fn my_book() -> Book { book_of([("cm", "cell membrane"), ("a", "and")]) }
 
+fn practice_of(talk: Talk, speed: Speed) -> Practice { Practice.new(talk, talk.whole(), speed) }
+
 // At 120 words a minute, a short talk has been said two seconds in.
 fn started(transcript: Str) -> Practice {
-  var practice = Practice.new(talk_of(transcript), 120)
+  var practice = practice_of(talk_of(transcript), 120)
   practice.advance(countdown + 2s)
   practice
 }
@@ -25,12 +27,21 @@ fn Practice.type_keys(edit self, keys: Str, book: Book = my_book()) {
 fn Practice.fates(self) -> List<Fate> { List.filled_by(@gauges().spoken(), cue => @fate(cue)) }
 
 test "nothing is said during the countdown, and a word is only shown briefly" {
-  var practice = Practice.new(talk_of("Hello there"), 120)
+  var practice = practice_of(talk_of("Hello there"), 120)
   expect practice.gauges().spoken() == 0 and not practice.is_visible(0)
   practice.advance(countdown)
   expect practice.is_visible(0) and not practice.is_visible(1)
   practice.advance(glimpse)
   expect not practice.is_visible(0) and practice.is_visible(1)
+}
+
+test "a run of part of the talk says and scores only its own words" {
+  var practice = Practice.new(talk_of("one two three four five"), Stretch { first: 1, end: 4 }, 120)
+  practice.advance(countdown + 2s)
+  practice.type_keys("one three five ")
+  expect practice.fates() == [:dropped, :caught, :waiting]
+  practice.type_keys("four ")
+  expect practice.is_over() and practice.gauges().spoken() == 3
 }
 
 test "an abbreviation catches each word that it stands for" {
@@ -243,7 +254,7 @@ const sample: [u8] = embed "../talks/cells.txt"
 
 test "someone who types each word of the sample as it's said drops none, and has no delay" {
   talk = talk_of(sample.utf8_lossy())
-  var practice = Practice.new(talk, each(60, 250))
+  var practice = practice_of(talk, each(60, 250))
   for index in 0..talk.words.size {
     practice.advance(practice.cues.value[index].at - practice.clock)
     for char in talk.punctuated(index).chars { practice.press(:char(char), Book.new()) }

@@ -1,10 +1,10 @@
 // When each word of a talk is spoken. A speaker says a few words quickly, and then takes a breath.
-import ./talk { Talk }
+import ./talk { Stretch, Talk }
 
 // Words a minute, on average over the talk, pauses included.
 pub type Speed = Int where it >= 1
 
-// One for each of the talk's words. Words that are said in one breath have the same `burst`.
+// One for each word that's played. Words that are said in one breath have the same `burst`.
 pub data Cue { key: Text, at: Duration, burst: Size }
 
 pub spec fn are_in_order(cues: [Cue]) -> Bool {
@@ -32,13 +32,15 @@ const openers: List<Text> = [
   "until", "when", "where", "which", "while", "who", "with",
 ]
 
-pub fn schedule(talk: Talk, speed: Speed) -> List<Cue> {
-  claim result.size == talk.words.size
-    and every index, cue in result { cue.key == talk.words[index].key }
+pub fn schedule(talk: Talk, played: Stretch, speed: Speed) -> List<Cue> {
+  require played.end <= talk.words.size
+  claim result.size == played.size()
+    and every index, cue in result { cue.key == talk.words[played.first + index].key }
   claim are_in_order(result)
 
+  spoken = talk.words[played.first..played.end]
   var starts = List<(Int, Size)>(), beat = 0, burst: Size = 0, burst_words = 0
-  for index, word in talk.words {
+  for index, word in spoken {
     invariant every later in 0..starts.size {
       0 <= starts[later].0 < beat
         and every earlier in 0..later { starts[earlier].0 <= starts[later].0 }
@@ -47,22 +49,22 @@ pub fn schedule(talk: Talk, speed: Speed) -> List<Cue> {
     starts.push((beat, burst))
     beat += 1 + word.span.end - word.span.start
     burst_words += 1
-    if pause_after(talk, index, burst_words) is some(pause) {
+    if pause_after(talk, played.first + index, burst_words) is some(pause) {
       beat += pause.beats
       burst += 1
       burst_words = 0
     }
   }
 
-  total = length(talk, speed).micros()
+  total = length(played, speed).micros()
   List.filled_by(starts.size, index => {
     (start, its_burst) = starts[index]
     micros = total.mul_div(start, beat, :half_even) else panic("a word starts within the talk")
-    Cue { key: talk.words[index].key, at: micros * 1us, burst: its_burst }
+    Cue { key: spoken[index].key, at: micros * 1us, burst: its_burst }
   })
 }
 
-pub fn length(talk: Talk, speed: Speed) -> Duration { 1m * talk.words.size / speed }
+pub fn length(played: Stretch, speed: Speed) -> Duration { 1m * played.size() / speed }
 
 // The pause that ends a burst at this word, if any. `burst_words` counts the word itself.
 pub fn pause_after(talk: Talk, index: Size, burst_words: Int) -> Pause? {

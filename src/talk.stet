@@ -96,6 +96,8 @@ pub fn Talk.has_word(self, key: Str) -> Bool {
   @vocabulary.has(key)
 }
 
+pub fn Talk.whole(self) -> Stretch { Stretch { first: 0, end: @words.size } }
+
 pub fn Talk.text(self, span: Span) -> Text { Text.from_chars(@chars[span.start..span.end]) }
 
 // The punctuation and whitespace between this word and the next.

@@ -37,7 +37,7 @@ fn home(edit state: App, list_path: Path) {
   talk = state.talk.value
   ui.panel("Ready when you are", height: :fill, gap: 1, padding: (2, 1), () => {
     ui.column(() => {
-      length = look.minutes(speech.length(talk, state.speed))
+      length = look.minutes(speech.length(talk.whole(), state.speed))
       fact("Talk", "{talk.words.size.with_noun("word", "words")}, lasting {length}")
       fact("Speed", "{state.speed} words a minute")
       fact("Your list", state.book.long_forms.size.with_noun("abbreviation", "abbreviations"))
@@ -64,7 +64,7 @@ fn home(edit state: App, list_path: Path) {
 
   if ui.is_pressed(:enter, help: "start") {
     list_view.reload(edit state, list_path)
-    state.start(ui.elapsed())
+    state.start(state.talk.whole(), ui.elapsed())
   }
 
   if ui.is_pressed(:left, help: "slower") { state.slow_down() }
