@@ -58,7 +58,7 @@ pub type Practice {
   // When she typed the first letter of the word that she's on.
   word_begun_at: Duration? = none,
   typed: List<Typed> = [],
-  matches: List<Match> = [],
+  pub readonly matches: List<Match> = [],
 }
   claim @cues.value.size == @played.size()
   claim are_words_of(@typed, @editor.chars, @editor.chars.size)
