@@ -3,6 +3,7 @@
 import ./book { Book, Entry }
 import ./drill { Drill }
 import ./practice { Practice }
+import ./progress { Progress }
 import ./review { Review }
 import ./speech { Speed }
 import ./talk { Stretch, Talk }
@@ -17,16 +18,33 @@ pub type Dialog = adding(Form) | deleting(Entry)
 
 pub data Browsing { selected: Size = 0, dialog: Dialog? = none }
 
-pub type Screen = home | live(Live) | review(Review) | drill(Drill) | list(Browsing)
+// The passage that's selected, and the page of it that she's reading.
+pub data Picking { selected: Size, page: Size = 0 }
+
+pub type Screen =
+  | home
+  | live(Live)
+  | review(Review)
+  | drill(Drill)
+  | list(Browsing)
+  | passages(Picking)
 
 pub data App {
   title: Text,
   talk: Frozen<Talk>,
   speed: Speed,
   book: Book,
+  progress: Frozen<Progress>,
   screen: Screen = :home,
+  // The review that she has stepped out of, and that Esc takes her back to.
+  open_review: Review? = none,
   // Why her list couldn't be changed or read again.
   problem: Text = "",
+}
+
+pub fn App.new(title: Str, take talk: Talk, speed: Speed, book: Book) -> App {
+  progress = Frozen.of(Progress.new(talk))
+  App { title, talk: Frozen.of(talk), speed, book, progress }
 }
 
 // Her short forms that are also words in this talk, and so will expand when she doesn't want them
@@ -44,18 +62,37 @@ pub fn App.slow_down(edit self) {
 }
 
 pub fn App.start(edit self, played: Stretch, now: Duration) {
+  @open_review = none
   @screen = :live(Live { practice: Practice.new(@talk.value, played, @speed), last_tick: now })
 }
 
 pub fn App.finish_run(edit self) {
   :live(live) = edit @screen else panic("a run is under way")
   live.practice.finish(@book)
+  @progress.edit_value(progress => progress.record(live.practice))
   @screen = :review(Review.new(live.practice, @talk, @book))
+}
+
+pub fn App.open_passages(edit self) {
+  @step_to(:passages(Picking { selected: @progress.latest() }))
+}
+
+// If she's in the review, it's kept for her to go back to.
+pub fn App.step_to(edit self, take screen: Screen) {
+  if replace(edit @screen, screen) is :review(review) { @open_review = review }
+}
+
+pub fn App.go_back(edit self) {
+  if @open_review.take() is some(review) { @screen = :review(review) } else { @go_home() }
 }
 
 pub fn App.go_home(edit self) {
   @screen = :home
   @problem.clear()
+}
+
+pub fn Picking.select(edit self, index: Size) {
+  if index != @selected { self = Picking { selected: index } }
 }
 
 pub fn Live.tick(edit self, now: Duration) {

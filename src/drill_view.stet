@@ -63,16 +63,14 @@ fn in_context(phrase: Str, talk: Talk, round: Size) -> List<Run> {
   if places.is_empty() { return [highlighted] }
 
   place = places[round % places.size]
-  before = flattened(talk.chars[..place.start].last_items(context_size))
-  after = flattened(talk.chars[place.end..].first_items(context_size))
+  before = look.flattened(talk.chars[..place.start].last_items(context_size))
+  after = look.flattened(talk.chars[place.end..].first_items(context_size))
   [
     Run { text: "…{before.cut(' ').1 else ""}", style: look.muted },
     highlighted,
     Run { text: "{after.cut_last(' ').0}…", style: look.muted },
   ]
 }
-
-fn flattened(chars: [Char]) -> Text { Text.from_chars(chars).replace("\n", " ") }
 
 fn show_feedback(feedback: Feedback) {
   match feedback {

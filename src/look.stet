@@ -20,5 +20,8 @@ pub fn percent(part: Int, whole: Int) -> Text {
   if whole == 0 { "0%" } else { "{(part * 100 + whole / 2) / whole}%" }
 }
 
+// The talk's text on one line.
+pub fn flattened(chars: [Char]) -> Text { Text.from_chars(chars).replace("\n", " ") }
+
 expect minutes(125900ms) == "2:05" and seconds(1540ms) == "1.5 s"
 expect percent(2, 3) == "67%" and percent(0, 0) == "0%"

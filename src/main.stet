@@ -51,7 +51,7 @@ fn load(options: Options, list: Path) -> App {
     fail Failure { message: "can't read your abbreviations in {list}: {e}" }
   }
 
-  App { title: options.transcript.text(), talk: Frozen.of(talk), speed: options.wpm, book }
+  App.new(options.transcript.text(), talk, options.wpm, book)
 }
 
 // Takes over the terminal, runs the view until it ends, and then puts the terminal back.

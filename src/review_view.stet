@@ -54,6 +54,7 @@ pub fn show(edit state: App, list_path: Path) {
     }
   }
 
+  if ui.is_pressed(:char('p'), help: "passages") { state.open_passages() }
   if ui.is_pressed(:escape, help: "leave") { state.go_home() }
 }
 

@@ -111,6 +111,20 @@ pub fn Talk.punctuated(self, index: Size) -> Text {
   Text.from_chars(@chars[@opening(index)..@opening(index + 1)])
 }
 
+// Where these words are in `chars`, with their punctuation.
+pub fn Talk.extent(self, stretch: Stretch) -> Span {
+  Span { start: @cut_before(stretch.first), end: @cut_before(stretch.end) }
+}
+
+// A bullet or a dash that starts a paragraph belongs to it, though a space follows.
+fn Talk.cut_before(self, index: Size) -> Size {
+  if index > 0 and @gap_after(index - 1).find_last_where(char => char == '\n') is some(at) {
+    return @words[index - 1].span.end + at + 1
+  }
+
+  @opening(index)
+}
+
 // Where a word starts, counting an opening quote or bracket.
 fn Talk.opening(self, index: Size) -> Size {
   if index == 0 { return 0 }

@@ -6,6 +6,7 @@ import ./drill_view
 import ./list_view
 import ./live_view
 import ./look
+import ./passages_view
 import ./review_view
 import ./score
 import ./speech
@@ -27,6 +28,7 @@ pub fn show(edit state: App, list_path: Path) {
       :review(_) => review_view.show(edit state, list_path)
       :drill(_) => drill_view.show(edit state)
       :list(_) => list_view.show(edit state, list_path)
+      :passages(_) => passages_view.show(edit state, list_path)
     }
 
     ui.key_help()
@@ -69,6 +71,7 @@ fn home(edit state: App, list_path: Path) {
 
   if ui.is_pressed(:left, help: "slower") { state.slow_down() }
   if ui.is_pressed(:right, help: "faster") { state.speed_up() }
+  if ui.is_pressed(:char('p'), help: "passages") { state.open_passages() }
   if ui.is_pressed(:char('a'), help: "abbreviations") {
     list_view.reload(edit state, list_path)
     state.screen = :list(app.Browsing {})
