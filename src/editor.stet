@@ -3,10 +3,19 @@ import ./book { Book }
 import ./words { is_word_char, last_word_start }
 
 // What was typed from `start` on, before the last key expanded it.
-type Undo { start: Size, typed: List<Char> }
+type Undo { start: Size, typed: List<Char>, by_hand: List<Bool> }
 
-pub type Editor { pub readonly chars: List<Char> = [], undo: Undo? = none }
-  claim if @undo is some(undo) { undo.start <= @chars.size }
+pub type Editor {
+  pub readonly chars: List<Char> = [],
+  // For each character, whether she typed it by hand. The key that sets off an expansion counts as
+  // part of that, since she had to press it to get one.
+  pub readonly by_hand: List<Bool> = [],
+  undo: Undo? = none,
+}
+  claim @by_hand.size == @chars.size
+  claim if @undo is some(undo) {
+    undo.start <= @chars.size and undo.by_hand.size == undo.typed.size
+  }
 
 pub fn Editor.new() -> Editor { Editor {} }
 
@@ -44,29 +53,45 @@ pub fn Editor.press(edit self, key: Char, book: Book) {
   claim @as_typed() == before + [char]
   claim if @undo is some(undo) { undo.start == word_start }
 
+  // No character of an expansion is by hand. Any other key is, unless it makes a dash of one.
+  claim @by_hand
+    == if @has_just_expanded() {
+      (old @by_hand)[..word_start] + range_list(word_start, @chars.size).map(_ => false)
+    } else if is_dash {
+      old @by_hand
+    } else {
+      old @by_hand + [true]
+    }
+
   @undo = none
-  var meant = key
+  var meant = key, is_by_hand = true
   if @would_make_dash(key) {
     _ = @chars.pop()
+    is_by_hand = @by_hand.remove(@chars.size)
     meant = '—'
   }
 
   if not is_word_char(meant) {
     start = last_word_start(@chars)
     if book.expansion(@chars[start..]) is some(long) {
-      @undo = Undo { start, typed: @chars[start..] + [meant] }
+      by_hand = @by_hand.split_off(start) + [is_by_hand]
+      @undo = Undo { start, typed: @chars[start..] + [meant], by_hand }
       @chars.truncate(start)
       @chars.extend(long)
+      @by_hand.grow_by(long.size, false)
+      is_by_hand = false
     }
   }
 
   @chars.push(meant)
+  @by_hand.push(is_by_hand)
 }
 
 // Adds a character just as it is, with no expansion and no dash.
 pub fn Editor.push(edit self, char: Char) {
   @undo = none
   @chars.push(char)
+  @by_hand.push(true)
 }
 
 // Straight after an expansion, this puts back what was typed, which is how to write a real word
@@ -84,16 +109,19 @@ pub fn Editor.backspace(edit self) -> Size {
 
   // Words after these are scored again as if they were new, so the count mustn't be too low either.
   claim result <= @chars.size and result <= before.size
-  claim @chars[..result] == before[..result]
+  claim @chars[..result] == before[..result] and @by_hand[..result] == (old @by_hand)[..result]
   claim result == if old @undo is some(undo) { undo.start } else { @chars.size }
 
   undo = @undo.take() else {
     _ = @chars.pop()
+    _ = @by_hand.pop()
     return @chars.size
   }
 
   @chars.truncate(undo.start)
   @chars.extend(undo.typed)
+  @by_hand.truncate(undo.start)
+  @by_hand.extend(undo.by_hand)
   undo.start
 }
 
@@ -102,6 +130,7 @@ pub fn Editor.delete_word(edit self) {
   spec before = old @chars
 
   claim @chars.is_prefix_of(before) and not @has_just_expanded()
+  claim @by_hand.is_prefix_of(old @by_hand)
 
   // What goes is one whole word, and no other word character. If there's no word, it all goes.
   claim if before.any(char => is_word_char(char)) {
@@ -116,4 +145,5 @@ pub fn Editor.delete_word(edit self) {
   @undo = none
   end = if @chars.find_last_where(char => is_word_char(char)) is some(last) { last + 1 } else { 0 }
   @chars.truncate(last_word_start(@chars[..end]))
+  @by_hand.truncate(@chars.size)
 }

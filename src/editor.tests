@@ -1,8 +1,8 @@
 import ./helpers { book_of }
 
 // In `keys`, < is Backspace and ^ deletes a word.
-fn typed(keys: Str) -> Text {
-  book = book_of([("cm", "cell membrane"), ("é", "énergie"), ("rec", "cm")])
+fn edited(keys: Str) -> Editor {
+  book = book_of([("cm", "cell membrane"), ("é", "énergie"), ("rec", "cm"), ("p", "pre-")])
   var editor = Editor.new()
   for key in keys.chars {
     match key {
@@ -12,7 +12,19 @@ fn typed(keys: Str) -> Text {
     }
   }
 
-  Text.from_chars(editor.chars)
+  editor
+}
+
+fn typed(keys: Str) -> Text { Text.from_chars(edited(keys).chars) }
+
+// The captions, with # for each character that she didn't type by hand.
+fn by_hand(keys: Str) -> Text {
+  editor = edited(keys)
+  Text.from_chars(List.filled_by(editor.chars.size, at => if editor.by_hand[at] {
+    editor.chars[at]
+  } else {
+    '#'
+  }))
 }
 
 test "a short form expands at a space, punctuation or a new line" {
@@ -53,6 +65,19 @@ test "a word can be deleted" {
   expect typed("one two, ^") == "one "
   expect typed("cm ^<") == "cell"
   expect typed("? ^^") == ""
+}
+
+test "what's left of an expansion is never by hand, and what she types in its place is" {
+  expect by_hand("a cm is") == "a ##############is"
+  expect by_hand("cm x<<<e ") == "############e "
+  expect by_hand("cm ^membrane") == "#####membrane"
+  expect by_hand("a--p x<<-") == "a—####"
+}
+
+test "undoing an expansion leaves the word by hand only if it was before" {
+  expect by_hand("5 cm <wide") == "5 cm wide"
+  expect by_hand("cm--<") == "cm—"
+  expect typed("rec x<< <") == "cm " and by_hand("rec x<< <") == "## "
 }
 
 table Piece | text: Str {
