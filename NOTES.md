@@ -3,7 +3,7 @@
 ## Open questions
 Each is a place where the ticket's rule for a miss would break rule 7, so rule 7 was kept.
 - **Is a phrase still a miss if it has two spaces or a line break inside?** A transcript's would be tidied away, but the short form wouldn't give the same captions. For now it isn't one.
-- **Is it one if it's right up against an expansion?** With `eg = for example,` and `lg = [laughter]`, both `for example,lg ` and `eg[laughter] ` give "for example,[laughter]". Using the other short form too would take extra keys, since none stands between them to expand the first. For now neither has a miss.
+- **Is it one if it's right up against an expansion?** With `eg = for example,` and `lg = [laughter]`, both `for example,lg ` and `eg[laughter] ` give "for example,[laughter]". Using the other short form too would take extra keys, since none stands between them to expand the first. For now neither has a miss, and if she types both phrases by hand, only one is.
 - **What does it cost if she typed it in fewer characters than her list has?** A few accented letters are one character when small and two as capitals. For now the shorter length counts.
 
 ## Rules that must always hold

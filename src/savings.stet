@@ -7,11 +7,13 @@ import ./talk { Talk, Word }
 import ./words { is_word_char }
 
 // Typing `short` in place of the talk's characters from `start` up to `end`. `undos_avoided` counts
-// the words there that are also short forms.
-pub data Use { start: Size, end: Size, short: Text, undos_avoided: Size } where start < end
+// the words there that are also short forms, and `uncounted` any characters that aren't to count as
+// saved.
+pub data Use { start: Size, end: Size, short: Text, undos_avoided: Size, uncounted: Size = 0 }
+  where start < end
 
 // The key that ends the word is pressed either way, so it isn't counted.
-pub fn Use.keys_saved(self) -> Int { @end - @start - @short.char_count() }
+pub fn Use.keys_saved(self) -> Int { @end - @start - @uncounted - @short.char_count() }
 
 pub fn Use.gain(self) -> Int { @keys_saved() + @undos_avoided }
 
@@ -22,27 +24,27 @@ pub fn Plan.keys_saved(self) -> Int { @uses.sum(use => use.keys_saved()) - @undo
 
 // The short form would be a whole word there, a key follows to expand it, and it gives the talk's
 // own text, capitals aside.
-spec fn works(use: Use, chars: [Char], book: Book) -> Bool {
+pub spec fn works(use: Use, chars: [Char], book: Book) -> Bool {
   words.stands_alone(chars, use.start, use.end)
     and use.end < chars.size
     and book.long_forms.get(use.short) is some(long)
     and words.fold(chars[use.start..use.end]) == words.fold(long.char_list())
 }
 
-spec fn are_apart(uses: [Use]) -> Bool {
+pub spec fn are_apart(uses: [Use]) -> Bool {
   every later in 0..uses.size {
     every earlier in 0..later { uses[earlier].end < uses[later].start }
   }
 }
 
-spec fn is_in_order(uses: [Use]) -> Bool {
+pub spec fn is_in_order(uses: [Use]) -> Bool {
   every later in 0..uses.size {
     every earlier in 0..later { uses[earlier].start <= uses[later].start }
   }
 }
 
-spec fn total_gain(uses: [Use]) -> Int {
-  uses.sum(use => use.end - use.start - use.short.char_count() + use.undos_avoided)
+pub spec fn total_gain(uses: [Use]) -> Int {
+  uses.sum(use => use.end - use.start - use.uncounted - use.short.char_count() + use.undos_avoided)
 }
 
 // Her list has the short form, and `places` finds its phrase there.
@@ -50,6 +52,7 @@ spec fn is_possible(use: Use, talk: Talk, book: Book) -> Bool {
   book.long_forms.get(use.short) is some(long)
     and places(talk, long).has(words.Span { start: use.start, end: use.end })
     and use.undos_avoided == clashes_in(use.start, use.end, talk, book)
+    and use.uncounted == 0
 }
 
 // The word is also one of her short forms, so it expands if she types it by hand.
@@ -170,17 +173,25 @@ pub proof fn counted_once(entries: [Entry], keys: Int, talk: Talk, book: Book, g
 
 // Returns each place where the talk has this phrase as whole words.
 pub fn places(talk: Talk, phrase: Str) -> List<words.Span> {
+  places_in(talk.chars, talk.starts, phrase)
+}
+
+// The same for any text. `word_starts` has where each of its words starts, by its folded spelling.
+pub fn places_in(
+  chars: [Char],
+  word_starts: Map<Text, List<Size>>,
+  phrase: Str,
+) -> List<words.Span> {
   claim every span in result {
-    words.stands_alone(talk.chars, span.start, span.end)
-      and span.end < talk.chars.size
-      and words.fold(talk.chars[span.start..span.end]) == words.fold(phrase.char_list())
+    words.stands_alone(chars, span.start, span.end)
+      and span.end < chars.size
+      and words.fold(chars[span.start..span.end]) == words.fold(phrase.char_list())
   }
 
   letters = phrase.char_list()
   wanted = words.fold(letters)
   breaks = letters.count(char => not is_word_char(char))
-  chars = talk.chars
-  possible_starts(talk, letters).filter_map(start => {
+  possible_starts(chars, word_starts, letters).filter_map(start => {
     if start > 0 and is_word_char(chars[start - 1]) { return none }
     end = try end_after(breaks, chars, start)
     if words.fold(chars[start..end]) != wanted { return none }
@@ -190,17 +201,21 @@ pub fn places(talk: Talk, phrase: Str) -> List<words.Span> {
 
 // A phrase is looked up by its first word, which a lone dash or quote isn't. One that has no word
 // is tried wherever its first mark is.
-fn possible_starts(talk: Talk, phrase: [Char]) -> List<Size> {
+fn possible_starts(
+  chars: [Char],
+  word_starts: Map<Text, List<Size>>,
+  phrase: [Char],
+) -> List<Size> {
   first_word =
     words.spans(phrase).first_where(span => not words.key(phrase[span.start..span.end]).is_empty())
   if first_word is some(word) {
-    return talk.starts_of(words.fold(phrase[word.start..word.end]))
-      .filter_map(at => Size.of(at - word.start))
+    found = word_starts.get(words.fold(phrase[word.start..word.end])) else return []
+    return found.filter_map(at => Size.of(at - word.start))
   }
 
   mark = words.fold_char(phrase.first() else return [])
   var starts = List<Size>()
-  for at, char in talk.chars {
+  for at, char in chars {
     if words.fold_char(char) == mark { starts.push(at) }
   }
 
@@ -231,7 +246,7 @@ fn count_inside(span: words.Span, positions: [Size]) -> Int {
 
 // Picks the uses that gain the most without overlapping, from ones that are in order of their
 // start.
-fn choose(possible: [Use]) -> List<Use> {
+pub fn choose(possible: [Use]) -> List<Use> {
   proved require is_in_order(possible)
   claim are_apart(result) and every use in result { possible.has(use) }
   claim every other: List<Use> {

@@ -17,7 +17,7 @@ pub type Talk {
   // The key of each word, and of each part of one, such as the "ray" of "x-ray".
   vocabulary: Set<Text>,
   // Where each word starts in `chars`, by its folded spelling.
-  starts: Map<Text, List<Size>>,
+  pub readonly starts: Map<Text, List<Size>>,
 }
   claim @words.size > 0
   claim every word in @words { words.is_whole_word(@chars, word.span.start, word.span.end) }
