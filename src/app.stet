@@ -66,11 +66,12 @@ pub fn App.start(edit self, played: Stretch, now: Duration) {
   @screen = :live(Live { practice: Practice.new(@talk.value, played, @speed), last_tick: now })
 }
 
-pub fn App.finish_run(edit self) {
+// `had` is her list as it was during the run, before it was read again.
+pub fn App.finish_run(edit self, had: Book) {
   :live(live) = edit @screen else panic("a run is under way")
   live.practice.finish(@book)
   @progress.edit_value(progress => progress.record(live.practice))
-  @screen = :review(Review.new(live.practice, @talk, @book))
+  @screen = :review(Review.new(live.practice, @talk, @book, had))
 }
 
 pub fn App.open_passages(edit self) {

@@ -54,8 +54,9 @@ pub fn show(edit state: App, list_path: Path) {
   // It takes a key that typing doesn't use to leave, so that her last words can't act as commands.
   if (live.is_paused or live.practice.is_over())
       and ui.is_pressed(:tab, help: "finish and review") {
+    had = state.book
     list_view.reload(edit state, list_path)
-    state.finish_run()
+    state.finish_run(had)
   }
 }
 

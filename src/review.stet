@@ -1,5 +1,6 @@
 // What the trainee sees after a run: how she did, and the proposals that she can pick from.
 import ./book { Book, Entry }
+import ./misses { Missed }
 import ./practice { Practice }
 import ./proposals { Proposal }
 import ./savings
@@ -12,6 +13,7 @@ pub type Review {
   pub readonly gauges: Gauges,
   pub readonly average_delay: Duration?,
   pub readonly keys_pressed: Size,
+  pub readonly missed: List<Missed>,
   pub readonly choices: List<Choice>,
   // The keys that her own list saves on the whole talk, and that the ticked proposals would add.
   pub readonly saved_already: Int,
@@ -31,7 +33,8 @@ spec fn ticked_in(choices: [Choice]) -> [Entry] {
   choices.filter(choice => choice.is_ticked).map(choice => choice.proposal.entry)
 }
 
-pub fn Review.new(practice: Practice, talk: Frozen<Talk>, book: Book) -> Review {
+// `had` is her list as it was during the run.
+pub fn Review.new(practice: Practice, talk: Frozen<Talk>, book: Book, had: Book) -> Review {
   claim identical(result.talk, talk) and identical(result.book, book)
 
   advice = proposals.advise(talk.value, book, practice.pace())
@@ -44,6 +47,7 @@ pub fn Review.new(practice: Practice, talk: Frozen<Talk>, book: Book) -> Review 
     gauges: practice.gauges(),
     average_delay: practice.average_delay(),
     keys_pressed: practice.keys_pressed,
+    missed: misses.tally(practice.editor, had, book),
     choices,
     saved_already,
     talk,

@@ -19,7 +19,16 @@ const columns = [
 
 pub fn show(edit state: App, list_path: Path) {
   :review(review) = edit state.screen else return
-  ui.panel("How you did", padding: (1, 0), () => results(review, state.talk.chars.size))
+  if state.problem.is_empty() {
+    ui.panel("How you did", padding: (1, 0), () => results(review, state.talk.chars.size))
+  } else {
+    // Twelve proposals fill 24 rows, so the border gives its two to the problem.
+    ui.row(gap: 2, () => {
+      ui.label("How you did", style: look.strong)
+      ui.column(width: :fill, () => results(review, state.talk.chars.size))
+    })
+  }
+
   ui.panel("What cost you the most time", height: :fill, padding: (1, 0), () => {
     if review.choices.is_empty() {
       return ui.text("This talk repeats nothing more that's worth a short form.")
@@ -67,12 +76,24 @@ fn results(review: Review, talk_keys: Int) {
       style: look.good,
     },
     Run { text: "   Dropped {gauges.dropped}", style: look.bad },
-    Run { text: "   Average delay {delay}   Keys pressed {review.keys_pressed}" },
+    Run { text: "   Average delay {delay}" },
   ])
+
+  ui.styled_text([Run { text: "Keys pressed {review.keys_pressed}   " }, misses_in(review)])
 
   saved = review.saved_already
   effect = if saved < 0 { "adds {keys(-saved)} to" } else { "saves {keys(saved)} of" }
   ui.text("Your list {effect} the {talk_keys.with_commas()} in the whole talk.")
+}
+
+fn misses_in(review: Review) -> Run {
+  if review.missed.is_empty() {
+    return Run { text: "You missed no short forms.", style: look.good }
+  }
+
+  times = review.missed.sum(row => row.times).with_noun("miss", "misses")
+  cost = keys(review.missed.sum(row => row.keys))
+  Run { text: "{times} cost you {cost}.", style: look.warning }
 }
 
 fn cell(choice: Choice, column: Size) {

@@ -169,7 +169,7 @@ test "the review reports the run, even one that's cut short" {
   _ = trainee.wait(5500ms)
   _ = trainee.press("qt I{escape}")
   screen = squeezed(trainee.press("\t"))
-  expect screen.contains("Caught 2 (67%) Dropped 1 Average delay 1.9 s Keys pressed 4")
+  expect screen.contains("Caught 2 (67%) Dropped 1 Average delay 1.9 s │ │ Keys pressed 4")
   expect screen.contains("Your list saves 3 keys of the 26 in the whole talk.")
   expect screen.contains("repeats nothing more")
   expect trainee.press(" a\r{escape}").contains("Ready when you are")
@@ -425,6 +425,53 @@ test "Esc goes from the passages to where she came from, and not to an earlier r
   _ = trainee.caption("p\r", "")
   _ = trainee.press(escape)
   expect trainee.press("p{escape}").contains("Ready when you are")
+}
+
+const two_of_each = "the cell membrane leaks because the cm is thin. Because Cell membrane "
+
+test "the review says what her misses cost, whether or not she caught those words" {
+  var trainee = Trainee.new("Quite so.", [("bc", "because"), ("cm", "cell membrane")])
+  expect trainee.caption("\r", two_of_each).contains("4 misses cost you 32 keys.")
+  _ = trainee.press(escape)
+  expect trainee.caption("\r", "cell membrane").contains("1 miss cost you 11 keys.")
+  _ = trainee.press(escape)
+  expect trainee.caption("\r", "bc cm").contains("You missed no short forms.")
+}
+
+test "an abbreviation that comes or goes during the run isn't missed" {
+  var trainee = Trainee.new("Quite so.", [("bc", "because"), ("cm", "cell membrane")])
+  _ = trainee.press("\r{two_of_each}")
+  io.save("list", "cm = cell membrane\nlk = leaks\n")
+  expect trainee.press("{escape}").contains("Paused")
+  expect trainee.press("\t").contains("2 misses cost you 22 keys.")
+}
+
+const sample: [u8] = embed "../talks/cells.txt"
+
+test "the review fits with twelve proposals, a long run's figures and a problem with her list" {
+  numbers = List.filled_by(10_000, number => "{number}").join(" ")
+  var trainee = Trainee.new(sample.utf8_lossy() + numbers, [("bc", "because")])
+  _ = trainee.press("\r")
+  _ = trainee.wait(8s)
+  _ = trainee.press("good {"because ".repeat(20)}")
+  _ = trainee.wait(2h)
+  is_spoiled = each(false, true)
+  if is_spoiled { io.save("list", "shopping\n") }
+
+  screen = squeezed(trainee.press("\ta"))
+  expect screen.count("[x]") == 12 and not screen.contains("…")
+  expect screen.contains("say what the short form stands for") == is_spoiled
+  for text in [
+    "How you did",
+    "Dropped 10289",
+    "20 misses cost you 100 keys.",
+    "in the whole talk.",
+    "the rows above.",
+    "The 12 that",
+    "escape leave",
+  ] {
+    expect screen.contains(text)
+  }
 }
 
 type Action = listed(u8) | type_short | type_word | pass_time | resize(u8, u8)
