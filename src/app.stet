@@ -28,6 +28,7 @@ pub type Screen =
   | drill(Drill)
   | list(Browsing)
   | passages(Picking)
+  | misses(selected: Size)
 
 pub data App {
   title: Text,

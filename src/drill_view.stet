@@ -36,7 +36,7 @@ pub fn show(edit state: App) {
   })
 
   if cards.card() is not none and ui.is_pressed(:tab, help: "show me") { cards.reveal_answer() }
-  if ui.is_pressed(:escape, help: "leave") { state.go_home() }
+  if ui.is_pressed(:escape, help: "leave") { state.go_back() }
 }
 
 fn question(card: Card, cards: Drill, talk: Talk) {

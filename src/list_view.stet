@@ -74,7 +74,7 @@ pub fn show(edit state: App, list_path: Path) {
   if ui.is_pressed(:escape, help: "back") { state.go_home() }
 }
 
-fn start_drill(edit state: App, entries: [Entry]) {
+pub fn start_drill(edit state: App, entries: [Entry]) {
   state.screen = :drill(Drill.new(entries, are_new: false, now: ui.elapsed()))
 }
 

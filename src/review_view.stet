@@ -56,6 +56,7 @@ pub fn show(edit state: App, list_path: Path) {
   })
 
   ticked = review.ticked()
+  has_misses = not review.missed.is_empty()
   list_view.show_problem(state)
   if not ticked.is_empty() and ui.is_pressed(:enter, help: "adopt and drill") {
     if list_view.try_change(edit state, () => list_file.add(list_path, ticked)) {
@@ -63,6 +64,7 @@ pub fn show(edit state: App, list_path: Path) {
     }
   }
 
+  if has_misses and ui.is_pressed(:char('m'), help: "misses") { state.step_to(:misses(0)) }
   if ui.is_pressed(:char('p'), help: "passages") { state.open_passages() }
   if ui.is_pressed(:escape, help: "leave") { state.go_home() }
 }

@@ -6,6 +6,7 @@ import ./drill_view
 import ./list_view
 import ./live_view
 import ./look
+import ./misses_view
 import ./passages_view
 import ./review_view
 import ./score
@@ -29,6 +30,7 @@ pub fn show(edit state: App, list_path: Path) {
       :drill(_) => drill_view.show(edit state)
       :list(_) => list_view.show(edit state, list_path)
       :passages(_) => passages_view.show(edit state, list_path)
+      :misses(_) => misses_view.show(edit state)
     }
 
     ui.key_help()

@@ -468,20 +468,68 @@ test "the review fits with twelve proposals, a long run's figures and a problem 
     "in the whole talk.",
     "the rows above.",
     "The 12 that",
-    "escape leave",
+    "m misses p passages escape leave",
   ] {
     expect screen.contains(text)
   }
 }
 
+test "m lists what she missed, dearest first, and d drills just those" {
+  pairs = [("bc", "because"), ("qs", "quite so"), ("cm", "cell membrane")]
+  var trainee = Trainee.new("Quite so.", pairs)
+  review = trainee.caption("\r", two_of_each)
+  listed = squeezed(trainee.press("m"))
+  expect listed.contains("│ cm cell membrane 2× 22 │ │ bc because 2× 10 │ │ │")
+  expect squeezed(trainee.press(escape)) == review
+
+  var screen = trainee.press("md")
+  expect screen.contains("Learned 0 of 2")
+  for _ in 0..4 {
+    :drill(cards) = trainee.state.screen else panic("she hasn't left the drill")
+    screen = trainee.press(if cards.card()?.entry.short == "cm" { "cm " } else { "bc " })
+  }
+
+  expect screen.contains("All learned, with 0 misses")
+  expect squeezed(trainee.press(escape)) == review
+}
+
+test "m does nothing if she had no misses" {
+  var trainee = Trainee.new("Quite so.", [("qs", "quite so")])
+  review = trainee.sit_out()
+  expect trainee.press("m") == review and not review.contains("m misses")
+}
+
+test "her ticks and her list are kept through the misses, their drill and the passages" {
+  var trainee = Trainee.new(sample.utf8_lossy(), [("bc", "because")])
+  _ = trainee.caption("\r", "because ")
+  review = trainee.press(" ")
+  expect review.contains("[x] cg") and review.count("[x]") == 1
+
+  drill = trainee.press("md")
+  expect drill.contains("Learned 0 of 1") and not drill.contains("bc")
+  expect trainee.press(escape) == review
+  expect trainee.press("p").contains("Passages") and trainee.press(escape) == review
+  expect io.read_text("list") == "bc = because\n"
+
+  // The drill of what she adopts still leads to the first screen.
+  expect trainee.press("\r").contains("Type cg")
+  expect trainee.press(escape).contains("2 abbreviations")
+}
+
 type Action = listed(u8) | type_short | type_word | pass_time | resize(u8, u8)
+type Start = home | review | review_with_a_miss
 type Actions = List<Action> where it.size <= 40
 
 test "no keys or sizes break a screen, and the list that she uses is the saved one" (
   actions: Actions,
 ) {
   var trainee = Trainee.new(lecture, [("bc", "because")])
-  _ = if each(true, false) { trainee.sit_out() } else { trainee.press("") }
+  _ = match each(Start.all) {
+    :home => trainee.press("")
+    :review => trainee.sit_out()
+    :review_with_a_miss => trainee.caption("\r", "because ")
+  }
+
   for action in actions {
     match action {
       :listed(choice) => {
