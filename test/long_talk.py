@@ -23,10 +23,31 @@ def timed(keys, expected):
 
 program = Program("talk.txt", "--list", "list.txt")
 timed("", f"{word_count:,} words")
-timed("\r" + "z0 " * 200 + "done", "done_")
+timed("\r" + "z0 " * 200 + "".join(f"{word} " for word in vocabulary[:2000]) + "done", "done_")
 timed("\x1b", "Paused")
 timed("\t", "How you did")
 timed("a", "The 12 that")
+timed("m", "Short forms that you missed")
+timed("d", "Learned 0 of")
+timed("\x1b", "The 12 that")
+timed("p", "marks a dropped word")
+timed("\x1b", "The 12 that")
 timed("\r", "Learned 0 of 12")
 timed("\x1b", "2,012 abbreviations")
+program.quit()
+
+# Each word is a passage, and the speaker is so quick that they're all dropped in a few seconds.
+Path("talk.txt").write_text("\n\n".join(spoken))
+program = Program("talk.txt", "--list", "list.txt", "--wpm", str(word_count * 60))
+timed("", f"{word_count:,} words")
+timed("p\x1b[B", "Passage 2 (")
+timed("f", "end of the talk")
+timed("\t", f"Dropped {word_count - 1}")
+timed("p", f"Passage {word_count} (")
+timed("w", "Passage 2 (")
+timed("\x1b[F", f"Passage {word_count} (")
+timed("\r", "Hands on the keys")
+timed("\x1b", "Paused")
+timed("\t", "How you did")
+timed("\x1b", "Ready when you are")
 program.quit()
