@@ -73,6 +73,6 @@ Each is a place where the ticket's rule for a miss would break rule 7, so rule 7
 **The drill**
 - A card that's just been adopted shows its answer the first time. A wrong answer, or asking to see it, starts the card over. It's never shown while she's asked to recall it.
 
-**Every screen** fits 80 by 24, the review with all twelve proposals.
+**At 80 by 24** the review shows all twelve proposals, even with a problem of two lines below them. A phrase that's too long for its column is cut short.
 
 **Exit codes** are 0 after `q`, 130 after Ctrl-C, 1 if a file or the terminal can't be used, and 2 for a wrong option.
