@@ -113,7 +113,6 @@ fn Practice.apply(edit self, key: Keystroke, book: Book) {
       @editor.press(char, book)
       if is_word_char(char) and not is_dash {
         if is_between_words { @word_begun_at = @clock }
-        proof same_words(@typed, before, @editor.chars)
         return
       }
     }

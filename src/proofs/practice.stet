@@ -1,14 +1,6 @@
 // The lemmas behind the claims of practice.stet.
 part of practice
 
-proof fn same_words(typed: [Typed], before: [Char], after: [Char]) {
-  require are_words_of(typed, before, before.size)
-  require after.size == before.size + 1
-    and before.is_prefix_of(after)
-    and is_word_char(after[before.size])
-  claim are_words_of(typed, after, after.size)
-}
-
 proof fn kept_words(typed: [Typed], kept: [Typed], before: [Char], after: [Char], unchanged: Int) {
   require are_words_of(typed, before, before.size) and kept.is_prefix_of(typed)
   require 0 <= unchanged <= min(before.size, after.size)
