@@ -1,10 +1,10 @@
 # Notes
 
 ## Open questions
-Each is a place where the ticket's rule for a miss would break rule 7, so rule 7 was kept.
-- **Is a phrase still a miss if it has two spaces or a line break inside?** A transcript's would be tidied away, but the short form wouldn't give the same captions. For now it isn't one.
-- **Is it one if it's right up against an expansion?** With `eg = for example,` and `lg = [laughter]`, both `for example,lg ` and `eg[laughter] ` give "for example,[laughter]". Using the other short form too would take extra keys, since none stands between them to expand the first. For now neither has a miss, and if she types both phrases by hand, only one is.
-- **What does it cost if she typed it in fewer characters than her list has?** A few accented letters are one character when small and two as capitals. For now the shorter length counts.
+The ticket has Enter give a row the short form that she typed. In these places that would break a rule that must always hold, so the rule was kept.
+- **May she give a row a word of the talk?** The list screen takes one, with a warning, but a row is still a proposal, and rule 1 covers those. For now the box refuses it, and she can add it on the list screen.
+- **May she choose a short form so long that a phrase that's left out would save more?** Rule 6 says no, and the ticket lets no row give way to that phrase. For now the box refuses it, but only where neither phrase overlaps a row's or one in her list. On the sample talk, "molecules" can have up to six letters.
+- **May a change move rows?** The ticket doesn't say, and rule 6 needs it. For now the rows are put in order again, and the selection follows hers.
 
 ## Rules that must always hold
 1. A short form that's proposed to me is never one that I have, one that's proposed beside it, or a word in the talk.
@@ -15,6 +15,8 @@ Each is a place where the ticket's rule for a miss would break rule 7, so rule 7
 6. Where phrases overlap neither each other nor one in my list, no row of the review saves more time than a row above it, and none that's left out would save more in the last row's place.
 7. If I'm told that my misses cost so many keys, I really could have typed the same captions, capitals aside, in at least that many fewer.
 8. Every word of the talk is in just one passage, and a run never scores or re-marks a word outside what it plays.
+9. What's adopted and drilled for a row is just the short form and phrase that the row has when I adopt it.
+10. Nothing that I do in the review is written to my list until I adopt.
 
 ## Other rules
 **Words**
@@ -45,8 +47,10 @@ Each is a place where the ticket's rule for a miss would break rule 7, so rule 7
 
 **Misses**
 - A miss is a place in the run's final captions where one of her phrases stands as it would for savings, and she typed every character of it by hand. Whether those words were caught doesn't matter.
+- A phrase with two spaces or a line break inside isn't a miss, since the short form wouldn't give the same captions.
+- Nor is one that's right up against an expansion. With `eg = for example,` and `lg = [laughter]`, neither `for example,lg ` nor `eg[laughter] ` has a miss, and if she types both phrases by hand, only one is.
 - A character from an expansion stays so until it's deleted, and so does a dash that's made from its hyphen. What Backspace puts back when it undoes an expansion is as it was before.
-- A miss costs its phrase's length less its short form's, and counts only if that's above zero. Where misses overlap, or have no key between them, the choice that costs most is counted.
+- A miss costs its phrase's length less its short form's, and counts only if that's above zero. If she typed the phrase in fewer characters than her list has, as she can with a few accented letters, the shorter length counts. Where misses overlap, or have no key between them, the choice that costs most is counted.
 - An abbreviation counts only if she had it during the run, and still has it unchanged when the review opens.
 - They're listed with the most keys first, and ties go in her list's order. Leaving that list, or its drill, goes back to the review with her ticks kept.
 
@@ -59,7 +63,7 @@ Each is a place where the ticket's rule for a miss would break rule 7, so rule 7
 - The file is read again when a run, a review or the list screen opens, but not when she comes back to a review. If it can't be, she goes on with the list that she had, and the review and the list screen say so.
 
 **Proposals**
-- There are at most twelve, and none is for a phrase that her list or another row has. Each has one to six words with no punctuation between them, helps in at least two places, and saves at least two keys over typing it in full.
+- There are at most twelve, and none is for a phrase that her list or another row has. Each has one to six words with no punctuation between them. With the short form that's proposed, it helps in at least two places and saves at least two keys over typing it in full.
 - None has a word that begins or ends with an apostrophe, of any kind. Such a phrase doesn't count as left out under rule 6.
 - A proposal loses a capital that only starts a sentence. For that, a full stop doesn't end a sentence when it directly follows the whole word Dr, Mr, Mrs, Ms, Prof or St, written just so, or a word that's one capital letter. A new paragraph always starts one. Bursts don't go by this rule.
 - The time that one saves is its keys saved in the whole talk, however little of it she heard, times her time per key in those words. That's measured on the words that she caught, typed in full and ended herself, and is 200 ms if there are none.
@@ -70,9 +74,16 @@ Each is a place where the ticket's rule for a miss would break rule 7, so rule 7
 - Short forms are given out as the rows are chosen. A numbered one can be shorter than those that were given before it, so `cm2` may stand above `cmap`.
 - A row counts only what it adds to her list and the rows above. The total for the ticked rows is counted afresh, so it may differ from their sum.
 
+**Changing a row's short form**
+- The box refuses a short form that her list or another row has, ticked or not. A row's own is taken, which just ticks it, and one that a row has given up is free.
+- A word of the talk is refused as scoring reads it, so `dont` is if the talk has "don't". An everyday word that the talk doesn't have is taken, and so is part of a word, such as the `ray` of "x-ray".
+- After a change, all of the rows are counted and put in order again, by the same rules as at first. None comes or goes, so a row may then save nothing.
+- For rule 6, a phrase that's left out is weighed as it was when the review opened, even if a change frees a better short form for it.
+- Her changes last as long as her ticks do.
+
 **The drill**
 - A card that's just been adopted shows its answer the first time. A wrong answer, or asking to see it, starts the card over. It's never shown while she's asked to recall it.
 
-**At 80 by 24** the review shows all twelve proposals, even with a problem of two lines below them. A phrase that's too long for its column is cut short.
+**At 80 by 24** the review shows all twelve proposals, even with a problem of two lines below them. A phrase that's too long for its column is cut short, and so is a short form of more than 16 columns.
 
 **Exit codes** are 0 after `q`, 130 after Ctrl-C, 1 if a file or the terminal can't be used, and 2 for a wrong option.
