@@ -12,15 +12,24 @@ import ./words { Span }
 // As many as she can learn in one sitting.
 const max_proposals = 12
 
+// What a phrase is ranked by, whichever short form it has. `undos` counts its words that are also
+// her short forms, each of which costs a Backspace by hand. `found_at` settles ties.
+pub data Subject { phrase: Phrase, undos: Int, key_time: Duration, found_at: Size }
+
 // The savings are on top of her own list and the proposals before this one.
-pub data Proposal { entry: Entry, times_said: Size, keys_saved: Int, time_saved: Duration }
+pub data Proposal {
+  subject: Frozen<Subject>,
+  entry: Entry,
+  times_said: Size,
+  keys_saved: Int,
+  time_saved: Duration,
+}
 
 // `book` is her list as it would be with all of the proposals.
 pub data Advice { proposals: List<Proposal>, book: Book }
 
-// `entry` is what the phrase would get as the next row, if it can have a short form at all. `undos`
-// counts its words that are also her short forms, each of which costs a Backspace by hand.
-data Candidate { phrase: Phrase, entry: Entry?, undos: Int, key_time: Duration }
+// `entry` is what the phrase would get as the next row, if it can have a short form at all.
+data Candidate { subject: Subject, entry: Entry? }
 
 pub fn advise(talk: Talk, book: Book, pace: Pace) -> Advice {
   spec proposed = result.proposals
@@ -53,16 +62,20 @@ pub spec fn adds_up(rows: [Proposal], talk: Talk, book: Book) -> Bool {
   savings.would_add(entries_of(rows), rows.sum(row => row.keys_saved), talk, book)
 }
 
-// What `advise` claims of its rows.
+// No short form is a word of the talk, hers, or another row's.
+pub spec fn are_new(rows: [Proposal], talk: Talk, book: Book) -> Bool {
+  (every row in rows { not talk.says(row.entry.short) }) and book.has_room_for(entries_of(rows))
+}
+
+// What holds of the rows, whether their short forms were proposed or she chose them.
 pub spec fn are_sound(rows: [Proposal], talk: Talk, book: Book) -> Bool {
-  (every row in rows { row.keys_saved > 0 and not talk.says(row.entry.short) })
-    and book.has_room_for(entries_of(rows))
-    and every count in 0..=rows.size { adds_up(rows[..count], talk, book) }
+  are_new(rows, talk, book) and every count in 0..=rows.size { adds_up(rows[..count], talk, book) }
 }
 
 fn choose_rows(take offered: List<Candidate>, talk: Talk, book: Book) -> Advice {
   proved require every candidate in offered { is_new(candidate.entry, talk, book) }
   claim are_sound(result.proposals, talk, book)
+  claim every proposal in result.proposals { proposal.keys_saved > 0 }
   claim result.book.extends(book, entries_of(result.proposals))
   claim result.proposals.sum(proposal => proposal.keys_saved)
     == savings.keys_saved(talk, result.book) - savings.keys_saved(talk, book)
@@ -74,6 +87,7 @@ fn choose_rows(take offered: List<Candidate>, talk: Talk, book: Book) -> Advice 
     invariant grown.extends(book, entries_of(proposals))
     invariant every candidate in candidates { is_new(candidate.entry, talk, grown) }
     invariant are_sound(proposals, talk, book)
+    invariant every proposal in proposals { proposal.keys_saved > 0 }
     invariant plan.keys_saved() == savings.keys_saved(talk, grown)
     invariant proposals.sum(proposal => proposal.keys_saved)
       == plan.keys_saved() - savings.keys_saved(talk, book)
@@ -88,9 +102,8 @@ fn choose_rows(take offered: List<Candidate>, talk: Talk, book: Book) -> Advice 
     keys_saved = next_plan.keys_saved() - plan.keys_saved()
     if keys_saved <= 0 { continue }
 
-    time_saved = best.key_time * keys_saved
     spec above = proposals
-    proposals.push(Proposal { entry, times_said: best.phrase.spans.size, keys_saved, time_saved })
+    proposals.push(row_for(Frozen.of(best.subject), entry, keys_saved))
     prove entries_of(proposals) == entries_of(above) + [entry]
     proof savings.counted_once(
       entries_of(proposals),
@@ -104,6 +117,36 @@ fn choose_rows(take offered: List<Candidate>, talk: Talk, book: Book) -> Advice 
   }
 
   Advice { proposals: in_order(proposals, talk, book), book: grown }
+}
+
+// Counts these rows and puts them in order again, as `advise` does, but keeps every one of them.
+pub fn reranked(rows: [Proposal], talk: Talk, book: Book) -> List<Proposal> {
+  proved require are_new(rows, talk, book)
+  claim are_sound(result, talk, book)
+  claim is_permutation(entries_of(result), entries_of(rows))
+
+  var waiting = copy rows, ranked = List<Proposal>(), grown = book, plan = savings.plan(talk, book)
+  proof savings.counted_once([], 0, talk, book, book)
+  while waiting.find_max_by(row => promise(row, plan.uses)) is some(index) {
+    best = waiting.remove(index)
+    next = grown.plus([best.entry])
+    next_plan = savings.plan(talk, next)
+    ranked.push(row_for(best.subject, best.entry, next_plan.keys_saved() - plan.keys_saved()))
+    (grown, plan) = (next, next_plan)
+  }
+
+  in_order(ranked, talk, book)
+}
+
+fn row_for(subject: Frozen<Subject>, entry: Entry, keys_saved: Int) -> Proposal {
+  time_saved = subject.key_time * keys_saved
+  Proposal { subject, entry, times_said: subject.phrase.spans.size, keys_saved, time_saved }
+}
+
+// The row with the most of this goes next, which is how `most_promising` picks too.
+fn promise(row: Proposal, uses: [Use]) -> (Duration, Int, Int) {
+  keys = gains(row.subject.value, row.entry, uses).sum()
+  (row.subject.key_time * keys, keys, -row.subject.found_at)
 }
 
 // A row can turn out to save more than those that were chosen before it. They may have left it a
@@ -169,7 +212,8 @@ fn candidates_in(talk: Talk, book: Book, pace: Pace) -> List<Candidate> {
     entry = shorts.invent(phrase.text, talk, book)
     undos = spelling.words().filter(word => book.has(word)).size
     key_time = pace.key_time(phrase.keys)
-    candidates.push(Candidate { phrase, entry, undos, key_time })
+    subject = Subject { phrase, undos, key_time, found_at: candidates.size }
+    candidates.push(Candidate { subject, entry })
   }
 
   candidates
@@ -179,7 +223,7 @@ fn candidates_in(talk: Talk, book: Book, pace: Pace) -> List<Candidate> {
 fn replace_taken(edit candidates: [Candidate], talk: Talk, book: Book) {
   for edit candidate in candidates {
     if candidate.entry is some(entry) and book.has(entry.short) {
-      candidate.entry = shorts.invent(candidate.phrase.text, talk, book)
+      candidate.entry = shorts.invent(candidate.subject.phrase.text, talk, book)
     }
   }
 }
@@ -193,7 +237,7 @@ fn most_promising(candidates: [Candidate], uses: [Use]) -> Int? {
   var best: Int? = none, most = (0s, 0)
   for index, candidate in candidates {
     keys = estimate(candidate, uses) else continue
-    worth = (candidate.key_time * keys, keys)
+    worth = (candidate.subject.key_time * keys, keys)
     if best is none or worth > most { (best, most) = (index, worth) }
   }
 
@@ -203,11 +247,16 @@ fn most_promising(candidates: [Candidate], uses: [Use]) -> Int? {
 // The keys that its short form would save, less those that the uses it displaces are saving now.
 // That's exact if it displaces none. It's none unless the short form would help in two places.
 fn estimate(candidate: Candidate, uses: [Use]) -> Int? {
-  short_size = (try candidate.entry).short.char_count()
-  gains = candidate.phrase.spans
-    .map(span => span.end - span.start - short_size + candidate.undos - displaced(span, uses))
+  found = gains(candidate.subject, try candidate.entry, uses)
+  if found.size >= 2 { found.sum() } else { none }
+}
+
+// The estimate for each place where the short form would help.
+fn gains(subject: Subject, entry: Entry, uses: [Use]) -> List<Int> {
+  short_size = entry.short.char_count()
+  subject.phrase.spans
+    .map(span => span.end - span.start - short_size + subject.undos - displaced(span, uses))
     .filter(gain => gain > 0)
-  if gains.size >= 2 { gains.sum() } else { none }
 }
 
 fn displaced(span: Span, uses: [Use]) -> Int {

@@ -388,7 +388,7 @@ test "a phrase that turns out to save nothing is passed over, and the review goe
   var candidates = candidates_in(talk, Book.new(), Pace.new())
 
   // As happened with an accent once, its entry doesn't spell what was said.
-  edit wrong = candidates.first_where(each_one => each_one.phrase.text == "cell membrane")
+  edit wrong = candidates.first_where(each_one => each_one.subject.phrase.text == "cell membrane")
     else panic("it's said twice")
   wrong.entry = Entry.new("cm", "cell wall")
   rows = choose_rows(candidates, talk, Book.new()).proposals
@@ -464,4 +464,35 @@ test "an estimate is never more than the real saving, however the phrases overla
   }
 
   expect_safe_estimates(talk_of(pieces.map(piece => piece.text).join("")), book)
+}
+
+// The talk's rows, once the one that has the short form `was` has `short` in its place.
+fn rows_after(transcript: Str, was: Str, short: Str) -> List<Text> {
+  talk = talk_of(transcript)
+  var rows = advise(talk, Book.new(), Pace.new()).proposals
+  edit changed = rows.first_where(row => row.entry.short == was) else panic("it's proposed")
+  changed.entry = Entry.new(short, changed.entry.long)
+  reranked(rows, talk, Book.new()).map(row => "{row.entry.short} {row.keys_saved}")
+}
+
+test "a row moves down with a longer short form, and up with a shorter one" {
+  transcript = "cell membrane, glycolysis, organism, ".repeat(2)
+  expect rows_after(transcript, "cm", "cellmem") == ["gly 14", "cellmem 12", "org 10"]
+  expect rows_after(transcript, "org", "o") == ["cm 22", "gly 14", "o 14"]
+  expect rows_after(transcript, "gly", "glycolysisss") == ["cm 22", "org 10", "glycolysisss 0"]
+}
+
+test "the rows that overlap a changed one are counted again" {
+  transcript = "cell membrane, ".repeat(4) + "membrane, membrane, " + "organism, ".repeat(5)
+  expect rows_after(transcript, "cm", "cmem") == ["cmem 36", "org 25", "mbr 10"]
+  expect rows_after(transcript, "cm", "cellme") == ["mbr 30", "org 25", "cellme 8"]
+  expect rows_after(transcript, "mbr", "m") == ["cm 44", "org 25", "m 14"]
+}
+
+test "rows that are ranked again with the same short forms come out as they were" (
+  sitting: Sitting,
+) {
+  (talk, book) = (sitting.talk(), sitting.book())
+  rows = advise(talk, book, sitting.pace()).proposals
+  expect reranked(rows.reversed(), talk, book) == rows
 }
