@@ -13,14 +13,23 @@ pub table Refusal | message: Str {
 pub type Entry { pub readonly short: Text, pub readonly long: Text }
 
 pub fn Entry.new(short: Str, long: Str) -> Entry {
-  letters = unicode.nfc(unicode.trim(short)).char_list()
+  form = short_form(short)
+  phrase = unicode.words(words.typable(long)).list().join(" ")
+  if phrase.is_empty() { fail Refusal.no_long }
+  Entry { short: form, long: phrase }
+}
+
+pub fn Entry.with_short(self, typed: Str) -> Entry {
+  Entry { short: short_form(typed), long: @long }
+}
+
+fn short_form(typed: Str) -> Text {
+  letters = unicode.nfc(unicode.trim(typed)).char_list()
   if letters.is_empty() or not letters.all(char => words.is_alphanumeric(char)) {
     fail Refusal.bad_short
   }
 
-  phrase = unicode.words(words.typable(long)).list().join(" ")
-  if phrase.is_empty() { fail Refusal.no_long }
-  Entry { short: words.fold(letters), long: phrase }
+  words.fold(letters)
 }
 
 // What each short form stands for, in the order that they were added.

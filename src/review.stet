@@ -1,5 +1,5 @@
 // What the trainee sees after a run: how she did, and the proposals that she can pick from.
-import ./book { Book, Entry }
+import ./book { Book, Entry, Refusal }
 import ./misses { Missed }
 import ./practice { Practice }
 import ./proposals { Proposal }
@@ -8,6 +8,12 @@ import ./score { Gauges }
 import ./talk { Talk }
 
 pub data Choice { proposal: Proposal, is_ticked: Bool = false }
+
+// Why a row can't have a short form that's well made, and isn't in her list.
+pub table Clash | message: Str {
+  other_row     | "another row has that short form"
+  in_talk       | "that's a word in this talk"
+}
 
 pub type Review {
   pub readonly gauges: Gauges,
@@ -36,6 +42,7 @@ spec fn ticked_in(choices: [Choice]) -> [Entry] {
 // `had` is her list as it was during the run.
 pub fn Review.new(practice: Practice, talk: Frozen<Talk>, book: Book, had: Book) -> Review {
   claim identical(result.talk, talk) and identical(result.book, book)
+  claim every choice in result.choices { choice.proposal.keys_saved > 0 }
 
   advice = proposals.advise(talk.value, book, practice.pace())
   choices = advice.proposals.map(proposal => Choice { proposal })
@@ -77,9 +84,26 @@ pub fn Review.toggle_all(edit self) {
   @retick(@choices.map(choice => Choice { ..choice, is_ticked }))
 }
 
+// Gives the selected row the short form that she typed, and ticks it. That changes what it saves,
+// and what any rows that overlap it do, so they may all move.
+pub fn Review.change_short(edit self, typed: Str) {
+  entry = @choices[@selected].proposal.entry.with_short(typed)
+  var rows = @choices.map(choice => choice.proposal)
+  others = rows[..@selected] + rows[@selected + 1..]
+  if @book.has(entry.short) { fail Refusal.taken }
+  if others.any(row => row.entry.short == entry.short) { fail Clash.other_row }
+  if @talk.has_whole_word(entry.short) { fail Clash.in_talk }
+
+  rows[@selected].entry = entry
+  ticked = @ticked() + [entry]
+  ranked = proposals.reranked(rows, @talk.value, @book)
+  @retick(ranked.map(proposal => Choice { proposal, is_ticked: ticked.has(proposal.entry) }))
+  @selected = ranked.find_where(row => row.entry == entry) else panic("every row is kept")
+}
+
 // The rows' own figures can't be added up, since each depends on all of the rows above it.
 fn Review.retick(edit self, take choices: List<Choice>) {
-  proved require rows_of(choices) == rows_of(@choices)
+  proved require proposals.are_sound(rows_of(choices), @talk.value, @book)
 
   ticked = ticked_entries(choices)
   proof some_have_room(choices, @book)

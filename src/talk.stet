@@ -96,6 +96,13 @@ pub fn Talk.has_word(self, key: Str) -> Bool {
   @vocabulary.has(key)
 }
 
+// Unlike `has_word`, this leaves out parts of words.
+pub fn Talk.has_whole_word(self, key: Str) -> Bool {
+  claim result == @says(key)
+
+  @has_word(key) and words.spans(@chars).any(span => words.key(@chars[span.start..span.end]) == key)
+}
+
 pub fn Talk.whole(self) -> Stretch { Stretch { first: 0, end: @words.size } }
 
 pub fn Talk.text(self, span: Span) -> Text { Text.from_chars(@chars[span.start..span.end]) }
