@@ -3,7 +3,7 @@
 ## Open questions
 The ticket has Enter give a row the short form that she typed. In these places that would break a rule that must always hold, so the rule was kept.
 - **May she give a row a word of the talk?** The list screen takes one, with a warning, but a row is still a proposal, and rule 1 covers those. For now the box refuses it, and she can add it on the list screen.
-- **May she choose a short form so long that a phrase that's left out would save more?** Rule 6 says no, and the ticket lets no row give way to that phrase. For now the box refuses it, but only where neither phrase overlaps a row's or one in her list. On the sample talk, "molecules" can have up to six letters.
+- **May she choose a short form so long that a phrase that's left out would save more?** Rule 6 says no, and the ticket lets no row give way to that phrase. For now the box refuses it, but only where neither phrase overlaps a row's or one in her list. That can refuse a natural choice. On the sample talk, `diff` for "diffusion" would save 15 keys, and "comes from", which is left out, would save 16.
 - **May a change move rows?** The ticket doesn't say, and rule 6 needs it. For now the rows are put in order again, and the selection follows hers.
 
 ## Rules that must always hold

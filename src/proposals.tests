@@ -496,3 +496,43 @@ test "rows that are ranked again with the same short forms come out as they were
   rows = advise(talk, book, sitting.pace()).proposals
   expect reranked(rows.reversed(), talk, book) == rows
 }
+
+type Letters = Int where 1 <= it <= 14
+type Renames = List<(u8, Letters)> where it.size <= 4
+
+test "whatever short forms she's allowed, rows that overlap nothing stay in order and are the best" (
+  sitting: Sitting,
+  renames: Renames,
+) {
+  (talk, hers, pace) = (sitting.talk(), sitting.book(), sitting.pace())
+  advice = advise(talk, hers, pace)
+  left_out = rivals(talk, advice.book, pace).map(rival => rival.0)
+  var rows = copy advice.proposals
+  lowest = rows.map(row => row.time_saved).min() else return
+  for step, (pick, letters) in renames {
+    at = pick % rows.size
+    var changed = copy rows
+    changed[at].entry = rows[at].entry.with_short("{"q".repeat(letters - 1)}{step}")
+    is_refused = is_outdone(changed[at], all_but(at, rows, hers), advice.best_left_out, talk)
+    ranked = reranked(changed, talk, hers)
+
+    // A change is refused just when it would make a row lose to a phrase that's left out.
+    var is_beaten = false
+    for index, row in ranked {
+      var others = Book.new()
+      for entry in all_but(index, ranked, hers) { others.add(entry) }
+      if overlaps_any(talk, row.entry.long, others) { continue }
+      for above in ranked[..index] { expect row.time_saved <= above.time_saved }
+      if row.time_saved < lowest and left_out.any(time => time > row.time_saved) {
+        is_beaten = true
+      }
+    }
+
+    expect is_refused == is_beaten
+    if not is_refused { rows = ranked }
+  }
+}
+
+fn all_but(at: Int, rows: [Proposal], hers: Book) -> List<Entry> {
+  hers.entries() + (rows[..at] + rows[at + 1..]).map(row => row.entry)
+}

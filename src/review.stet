@@ -13,6 +13,7 @@ pub data Choice { proposal: Proposal, is_ticked: Bool = false }
 pub table Clash | message: Str {
   other_row     | "another row has that short form"
   in_talk       | "that's a word in this talk"
+  outdone       | "it's so long that a phrase that's left out would save more"
 }
 
 pub type Review {
@@ -28,6 +29,7 @@ pub type Review {
   // What the figures are counted for.
   talk: Frozen<Talk>,
   book: Book,
+  best_left_out: Duration,
 }
   claim proposals.are_sound(rows_of(@choices), @talk.value, @book)
   claim @saved_already == savings.keys_saved(@talk.value, @book)
@@ -59,6 +61,7 @@ pub fn Review.new(practice: Practice, talk: Frozen<Talk>, book: Book, had: Book)
     saved_already,
     talk,
     book,
+    best_left_out: advice.best_left_out,
   }
 }
 
@@ -89,12 +92,16 @@ pub fn Review.toggle_all(edit self) {
 pub fn Review.change_short(edit self, typed: Str) {
   entry = @choices[@selected].proposal.entry.with_short(typed)
   var rows = @choices.map(choice => choice.proposal)
-  others = rows[..@selected] + rows[@selected + 1..]
+  others = (rows[..@selected] + rows[@selected + 1..]).map(row => row.entry)
   if @book.has(entry.short) { fail Refusal.taken }
-  if others.any(row => row.entry.short == entry.short) { fail Clash.other_row }
+  if others.any(other => other.short == entry.short) { fail Clash.other_row }
   if @talk.has_whole_word(entry.short) { fail Clash.in_talk }
 
   rows[@selected].entry = entry
+  if proposals.is_outdone(rows[@selected], @book.entries() + others, @best_left_out, @talk.value) {
+    fail Clash.outdone
+  }
+
   ticked = @ticked() + [entry]
   ranked = proposals.reranked(rows, @talk.value, @book)
   @retick(ranked.map(proposal => Choice { proposal, is_ticked: ticked.has(proposal.entry) }))

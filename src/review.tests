@@ -67,6 +67,27 @@ test "a row that's left with nothing to save stays" {
 
 const sample: [u8] = embed "../talks/cells.txt"
 
+test "a row can't be made to save less than a phrase that's left out" {
+  // "Comes from" is left out, and would save 16 keys.
+  var review = review_of(sample.utf8_lossy())
+  review.select("mlc")
+  before = copy review
+  expect review.change_short("molecu") fails Clash.outdone
+  expect review == before
+  expect review.change_short("molec") succeeds
+
+  review.select("iow")
+  review.change_short("inotwo")
+  expect review.summary().ends_with("+molec 20, dfs 18, tc 18, +inotwo 16")
+}
+
+test "a row that overlaps another, or one of hers, isn't held to what's left out" {
+  var review = review_of(sample.utf8_lossy(), [("uc", "up the concentration")])
+  review.select(each("tc", "cg"))
+  review.change_short("abcdefghijklmnopqrstuv")
+  expect review.summary().ends_with("+abcdefghijklmnopqrstuv 0")
+}
+
 table Typed  | text: Str {
   one_letter | "q"
   capitals   | " ZZ "
