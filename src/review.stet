@@ -9,11 +9,14 @@ import ./talk { Talk }
 
 pub data Choice { proposal: Proposal, is_ticked: Bool = false }
 
+// What she has typed in the box for the selected row, and why it was last refused.
+pub data Draft { short: Text, problem: Text = "" }
+
 // Why a row can't have a short form that's well made, and isn't in her list.
 pub table Clash | message: Str {
   other_row     | "another row has that short form"
   in_talk       | "that's a word in this talk"
-  outdone       | "it's so long that a phrase that's left out would save more"
+  outdone       | "too long, so a phrase that's left out would save more"
 }
 
 pub type Review {
@@ -26,6 +29,7 @@ pub type Review {
   pub readonly saved_already: Int,
   pub readonly saved_by_ticked: Int = 0,
   pub selected: Size = 0,
+  pub draft: Draft? = none,
   // What the figures are counted for.
   talk: Frozen<Talk>,
   book: Book,

@@ -1,16 +1,18 @@
 // The screen after a run.
+import unicode
 import extra/term_ui as ui
 import extra/tui { Run, Style }
 import ./app { App }
+import ./book { Refusal }
 import ./drill { Drill }
 import ./list_file
 import ./list_view
 import ./look
-import ./review { Choice, Review }
+import ./review { Choice, Clash, Draft, Review }
 
 const columns = [
   ui.TableColumn { title: "", width: :fixed(3) },
-  ui.TableColumn { title: "Short", width: :fixed(8) },
+  ui.TableColumn { title: "Short" },
   ui.TableColumn { title: "Stands for" },
   ui.TableColumn { title: "Said", width: :fixed(6), align: :right },
   ui.TableColumn { title: "Keys saved", width: :fixed(11), align: :right },
@@ -36,7 +38,7 @@ pub fn show(edit state: App, list_path: Path) {
 
     review.selected = ui.table_list(
       "proposals",
-      columns,
+      columns_for(review.choices),
       review.choices.size,
       review.selected,
       (row, column) => cell(review.choices[row], column),
@@ -53,12 +55,17 @@ pub fn show(edit state: App, list_path: Path) {
 
     if ui.is_pressed(:char(' '), help: "tick") { review.toggle() }
     if ui.is_pressed(:char('a'), help: "all") { review.toggle_all() }
+    if ui.is_pressed(:char('e'), help: "edit") {
+      review.draft = Draft { short: review.choices[review.selected].proposal.entry.short }
+    }
   })
+
+  if review.draft.take() is some(draft) { review.draft = short_form_dialog(edit review, draft) }
 
   ticked = review.ticked()
   has_misses = not review.missed.is_empty()
   list_view.show_problem(state)
-  if not ticked.is_empty() and ui.is_pressed(:enter, help: "adopt and drill") {
+  if not ticked.is_empty() and ui.is_pressed(:enter, help: "adopt") {
     if list_view.try_change(edit state, () => list_file.add(list_path, ticked)) {
       state.screen = :drill(Drill.new(ticked, are_new: true, now: ui.elapsed()))
     }
@@ -67,6 +74,33 @@ pub fn show(edit state: App, list_path: Path) {
   if has_misses and ui.is_pressed(:char('m'), help: "misses") { state.step_to(:misses(0)) }
   if ui.is_pressed(:char('p'), help: "passages") { state.open_passages() }
   if ui.is_pressed(:escape, help: "leave") { state.go_home() }
+}
+
+// Returns none when it closes.
+fn short_form_dialog(edit review: Review, take draft: Draft) -> Draft? {
+  var is_closed = false
+  ui.dialog("change", "Change the short form", width: :fixed(72), () => {
+    ui.text(review.choices[review.selected].proposal.entry.long, style: look.strong)
+    if ui.text_input("short", edit draft.short) { is_closed = try_change(edit review, edit draft) }
+    if not draft.problem.is_empty() { ui.text(draft.problem, style: look.bad) }
+    ui.label("enter change and tick  escape cancel", style: look.muted)
+    if ui.is_pressed(:escape) { is_closed = true }
+  })
+
+  if is_closed { none } else { draft }
+}
+
+fn try_change(edit review: Review, edit draft: Draft) -> Bool {
+  review.change_short(draft.short) catch e {
+    draft.problem = match e {
+      Refusal(refusal) => "Not changed: {refusal.message}."
+      Clash(clash) => "Not changed: {clash.message}."
+    }
+
+    return false
+  }
+
+  true
 }
 
 fn results(review: Review, talk_keys: Int) {
@@ -96,6 +130,14 @@ fn misses_in(review: Review) -> Run {
   times = review.missed.sum(row => row.times).with_noun("miss", "misses")
   cost = keys(review.missed.sum(row => row.keys))
   Run { text: "{times} cost you {cost}.", style: look.warning }
+}
+
+// A short form that she chose may be longer than any that's proposed.
+fn columns_for(choices: [Choice]) -> List<ui.TableColumn> {
+  widths = choices.map(choice => unicode.display_width(choice.proposal.entry.short))
+  var fitted = copy columns[..]
+  fitted[1].width = :fixed((widths.max() else 0).clamp(8, 16))
+  fitted
 }
 
 fn cell(choice: Choice, column: Size) {

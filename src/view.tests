@@ -516,6 +516,194 @@ test "her ticks and her list are kept through the misses, their drill and the pa
   expect trainee.press(escape).contains("2 abbreviations")
 }
 
+const clear_field = "\x15"
+
+// In the review of the sample talk, with nothing typed in the run.
+fn Trainee.reviewing_sample() -> Trainee {
+  var trainee = Trainee.new(sample.utf8_lossy())
+  _ = trainee.sit_out()
+  trainee
+}
+
+// Selects the row that has this short form, and opens its box.
+fn Trainee.open_box(edit self, short: Str) -> Text {
+  :review(review) = @state.screen else panic("she's in the review")
+  row = review.choices.find_where(choice => choice.proposal.entry.short == short)
+    else panic("no row has it")
+  squeezed(@press("{home_key}{down.repeat(row)}e"))
+}
+
+fn Trainee.enter_short(edit self, typed: Str) -> Text { squeezed(@press("{clear_field}{typed}\r")) }
+
+fn Trainee.selected_row(edit self) -> Text {
+  squeezed(ui.highlighted_text(@session.render((edit provider) => with ui.View = edit provider {
+    show(edit @state, "list")
+  })))
+}
+
+// The box is open, with this phrase above this text.
+fn shows_box(screen: Str, phrase: Str, text: Str) -> Bool {
+  screen.cut_text("Change the short form").1 is some(inside)
+    and inside.cut_text("│ {phrase} │").1 is some(below)
+    and below.contains(squeezed("│ {text} │"))
+}
+
+fn expect_tpr_is_chosen(edit trainee: Trainee) {
+  screen = squeezed(trainee.press(""))
+  expect trainee.selected_row() == "[x] tpr a transport protein 3× 48 9.6 s"
+  expect screen.contains("The 1 that you've ticked would save 48 keys.")
+  expect not screen.contains("Change the short form") and not screen.contains("Not changed")
+  expect io.read_text("list") == "" and trainee.state.book.entries().is_empty()
+}
+
+test "e changes a row's short form, and hers is the one that's adopted and drilled" {
+  var trainee = Trainee.reviewing_sample()
+  expect shows_box(trainee.open_box("atp"), "a transport protein", "atp")
+  _ = trainee.press("\x7f\x7f\x7ftpr\r")
+  expect_tpr_is_chosen(edit trainee)
+
+  card = trainee.press("\r")
+  expect io.read_text("list") == "tpr = a transport protein\n"
+  expect card.contains("Learned 0 of 1") and card.contains("Type tpr, then Space.")
+  expect trainee.press("atp ").contains("No, it isn't atp.")
+  _ = trainee.press(escape)
+  expect trainee.press("\rtpr ").contains("│ a transport protein _")
+}
+
+test "a short form is tidied, and can be changed again" {
+  var trainee = Trainee.reviewing_sample()
+  _ = trainee.press(" ")
+  _ = trainee.open_box("mlc")
+  screen = trainee.enter_short(" MOL ")
+  expect screen.contains("[x] mol molecules 5× 30 ")
+  expect screen.contains("The 2 that you've ticked would save 130 keys.")
+
+  expect shows_box(squeezed(trainee.press("e")), "molecules", "mol")
+  expect trainee.enter_short("mcl").contains("[x] mcl molecules 5× 30 ")
+  _ = trainee.press("\r")
+  expect io.read_text("list") == "cg = concentration gradient\nmcl = molecules\n"
+}
+
+test "Esc closes the box and changes nothing" {
+  var trainee = Trainee.reviewing_sample()
+  review = trainee.press("")
+  _ = trainee.open_box("atp")
+  _ = trainee.press("{clear_field}{each("amp", "t p\r")}")
+  expect trainee.press(escape) == review
+  expect trainee.selected_row() == "[ ] atp a transport protein 3× 48 9.6 s"
+  reopened = squeezed(trainee.press("e"))
+  expect shows_box(reopened, "a transport protein", "atp") and not reopened.contains("Not changed")
+}
+
+test "the box keeps what it can't take, and says why" {
+  var trainee = Trainee.reviewing_sample()
+  _ = trainee.open_box("atp")
+  for (typed, reason) in [
+    ("t p", "a short form is one word, of letters and digits"),
+    ("t-p", "a short form is one word, of letters and digits"),
+    ("", "a short form is one word, of letters and digits"),
+    ("CG", "another row has that short form"),
+    ("door", "that's a word in this talk"),
+    ("atransportprot", "a phrase that's left out would save more"),
+  ] {
+    screen = trainee.enter_short(typed)
+    expect shows_box(screen, "a transport protein", typed) and screen.contains(reason)
+  }
+
+  _ = trainee.enter_short("tpr")
+  expect_tpr_is_chosen(edit trainee)
+}
+
+test "while the box is open, the review's keys don't work" {
+  var trainee = Trainee.new(sample.utf8_lossy(), [("bc", "because")])
+  _ = trainee.caption("\r", "because ")
+  review = trainee.press(" ")
+  typed = trainee.press("e ampe{down}\t{page_down}{end_key}\r")
+  expect shows_box(squeezed(typed), "concentration gradient", "cg ampe")
+  expect trainee.enter_short("bc").contains("you already have that short form")
+  expect trainee.press(escape) == review and io.read_text("list") == "bc = because\n"
+  expect trainee.selected_row().starts_with("[x] cg ")
+}
+
+test "a row that moves stays selected, and a long short form is shown whole" {
+  var trainee = Trainee.reviewing_sample()
+  _ = trainee.open_box("cg")
+  screen = trainee.enter_short("concentgradi")
+  expect screen.contains("4× 52 10.4 s │ │ [x] concentgradi concentration gradient 5× 50 10.0 s")
+  expect trainee.selected_row().starts_with("[x] concentgradi ")
+  _ = trainee.press(down)
+  expect trainee.selected_row().starts_with("[ ] atp ")
+
+  _ = trainee.open_box("concentgradi")
+  expect trainee.press("{clear_field}cg\r").contains("[x] cg       concentration gradient")
+}
+
+test "a change fits 80 by 24, and lasts as long as her ticks do" {
+  var trainee = Trainee.new(sample.utf8_lossy(), [("bc", "because")])
+  _ = trainee.caption("\r", "because ")
+  _ = trainee.open_box("tm")
+  screen = trainee.enter_short("mt")
+  expect screen.count("[ ]") == 11 and screen.contains("[x] mt the mitochondria 3× 42 ")
+  expect screen.ends_with("space tick a all e edit enter adopt m misses p passages escape leave")
+  for key in ["m", "p"] {
+    expect not trainee.press(key).contains("How you did")
+    expect squeezed(trainee.press(escape)) == screen
+  }
+
+  _ = trainee.press(escape)
+  expect squeezed(trainee.sit_out()).contains("[ ] tm the mitochondria 3× 42 ")
+  expect io.read_text("list") == "bc = because\n"
+}
+
+test "e does nothing if there are no proposals" {
+  var trainee = Trainee.new("Hello there.")
+  review = trainee.sit_out()
+  expect trainee.press("e") == review and not review.contains("e edit")
+}
+
+test "a short form of hers that the file has gained meanwhile isn't adopted over it" {
+  var trainee = Trainee.reviewing_sample()
+  _ = trainee.open_box("atp")
+  _ = trainee.enter_short("tpr")
+  io.save("list", "tpr = temperature\n")
+  expect trainee.press("\r").contains("Not saved: you already have that short form.")
+  _ = trainee.press("e")
+  _ = trainee.enter_short("trp")
+  expect trainee.press("\r").contains("Type trp")
+  expect io.read_text("list") == "tpr = temperature\ntrp = a transport protein\n"
+}
+
+type Edits = List<(u8, Text, Bool)> where it.size <= 4
+
+test "nothing is written until she adopts, and then just the ticked rows as they stand" (
+  edits: Edits,
+) {
+  var trainee = Trainee.new(lecture + " The wall, the wall.", [("bc", "because")])
+  _ = trainee.sit_out()
+  for (row, typed, is_unticked) in edits {
+    _ = trainee.press("{home_key}{down.repeat(row % 3)}e{clear_field}")
+    trainee.session.send_event(:paste(typed))
+    if trainee.press("\r").contains("Not changed") { _ = trainee.press(escape) }
+    if is_unticked { _ = trainee.press(" ") }
+    expect io.read_text("list") == "bc = because\n"
+  }
+
+  :review(review) = copy trainee.state.screen else panic("she hasn't left the review")
+  ticked = review.choices.filter(choice => choice.is_ticked).map(choice => choice.proposal.entry)
+  _ = trainee.press("\r")
+  expect list_file.load("list").entries() == [Entry.new("bc", "because")] + ticked
+  var drilled = List<Entry>()
+  for _ in ticked {
+    :drill(cards) = trainee.state.screen else panic("she's in the drill")
+    entry = cards.card()?.entry else panic("there's a card for each")
+    expect cards.card_count == ticked.size
+    drilled.push(entry)
+    expect trainee.press("{entry.short} ").contains("Yes: {entry.long}")
+  }
+
+  expect ticked.all(entry => drilled.has(entry))
+}
+
 type Action = listed(u8) | type_short | type_word | pass_time | resize(u8, u8)
 type Start = home | review | review_with_a_miss
 type Actions = List<Action> where it.size <= 40
