@@ -32,9 +32,14 @@ timed("d", "Learned 0 of")
 timed("\x1b", "The 12 that")
 timed("p", "marks a dropped word")
 timed("\x1b", "The 12 that")
+timed("e", "Change the short form")
+timed(f"\x15{vocabulary[0]}\r", "a word in this talk")
+timed("\x15q\r", "[x] q ")
+timed("\x1b[Fe\x15qq\r", "[x] qq ")
 timed("\r", "Learned 0 of 12")
 timed("\x1b", "2,012 abbreviations")
 program.quit()
+assert {"q", "qq"} <= {line.split()[0] for line in Path("list.txt").read_text().splitlines()}
 
 # Each word is a passage, and the speaker is so quick that they're all dropped in a few seconds.
 Path("talk.txt").write_text("\n\n".join(spoken))
