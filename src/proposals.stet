@@ -168,10 +168,27 @@ pub fn reranked(rows: [Proposal], talk: Talk, book: Book) -> List<Proposal> {
   var waiting = copy rows, ranked = List<Proposal>(), grown = book, plan = savings.plan(talk, book)
   proof savings.counted_once([], 0, talk, book, book)
   while waiting.find_max_by(row => promise(row, plan.uses)) is some(index) {
+    invariant is_permutation(entries_of(ranked) + entries_of(waiting), entries_of(rows))
+    invariant grown.extends(book, entries_of(ranked))
+    invariant are_new(waiting, talk, grown)
+    invariant are_sound(ranked, talk, book)
+    invariant plan.keys_saved() == savings.keys_saved(talk, grown)
+    invariant ranked.sum(row => row.keys_saved)
+      == plan.keys_saved() - savings.keys_saved(talk, book)
+
     best = waiting.remove(index)
     next = grown.plus([best.entry])
     next_plan = savings.plan(talk, next)
+    spec above = ranked
     ranked.push(row_for(best.subject, best.entry, next_plan.keys_saved() - plan.keys_saved()))
+    prove entries_of(ranked) == entries_of(above) + [best.entry]
+    proof savings.counted_once(
+      entries_of(ranked),
+      ranked.sum(row => row.keys_saved),
+      talk,
+      book,
+      next,
+    )
     (grown, plan) = (next, next_plan)
   }
 

@@ -45,6 +45,19 @@ spec fn ticked_in(choices: [Choice]) -> [Entry] {
   choices.filter(choice => choice.is_ticked).map(choice => choice.proposal.entry)
 }
 
+spec fn has_row(choices: [Choice], entry: Entry, is_ticked: Bool) -> Bool {
+  any choice in choices {
+    choice.proposal.entry == entry and choice.is_ticked == is_ticked
+  }
+}
+
+// It isn't hers, a word of the talk, or the short form of any row but the one at `at`.
+spec fn is_free(short: Str, choices: [Choice], at: Int, talk: Talk, book: Book) -> Bool {
+  not book.has(short)
+    and not talk.says(short)
+    and every index, choice in choices { index == at or choice.proposal.entry.short != short }
+}
+
 // `had` is her list as it was during the run.
 pub fn Review.new(practice: Practice, talk: Frozen<Talk>, book: Book, had: Book) -> Review {
   claim identical(result.talk, talk) and identical(result.book, book)
@@ -94,27 +107,81 @@ pub fn Review.toggle_all(edit self) {
 // Gives the selected row the short form that she typed, and ticks it. That changes what it saves,
 // and what any rows that overlap it do, so they may all move.
 pub fn Review.change_short(edit self, typed: Str) {
-  entry = @choices[@selected].proposal.entry.with_short(typed)
-  var rows = @choices.map(choice => choice.proposal)
-  others = (rows[..@selected] + rows[@selected + 1..]).map(row => row.entry)
-  if @book.has(entry.short) { fail Refusal.taken }
-  if others.any(other => other.short == entry.short) { fail Clash.other_row }
-  if @talk.has_whole_word(entry.short) { fail Clash.in_talk }
+  spec before = old @choices
+  spec at = old @selected
 
-  rows[@selected].entry = entry
-  if proposals.is_outdone(rows[@selected], @book.entries() + others, @best_left_out, @talk.value) {
-    fail Clash.outdone
+  claim if fails { identical(self, old self) }
+
+  // The row that's selected afterward has her short form for the same phrase, and is ticked.
+  claim if succeeds {
+    @choices.get(@selected) is some(changed)
+      and changed.is_ticked
+      and changed.proposal.entry.long == before[at].proposal.entry.long
+      and before[at].proposal.entry.with_short(typed) returns hers
+      and changed.proposal.entry == hers
   }
 
-  ticked = @ticked() + [entry]
-  ranked = proposals.reranked(rows, @talk.value, @book)
-  @retick(ranked.map(proposal => Choice { proposal, is_ticked: ticked.has(proposal.entry) }))
-  @selected = ranked.find_where(row => row.entry == entry) else panic("every row is kept")
+  // Each of the others keeps its phrase, its short form and its tick, and there are no new ones.
+  claim @choices.size == before.size
+  claim every index, choice in before {
+    index == at or has_row(@choices, choice.proposal.entry, choice.is_ticked)
+  }
+
+  entry = @choices[@selected].proposal.entry.with_short(typed)
+  var choices = copy @choices
+  choices[@selected].proposal.entry = entry
+  choices[@selected].is_ticked = true
+  @check_short(choices[@selected].proposal)
+  proof still_new(@choices, choices, @selected, @talk.value, @book)
+  @retick(reranked(choices, @talk.value, @book))
+  @selected =
+    @choices.find_where(choice => choice.proposal.entry == entry) else panic("every row is kept")
+}
+
+// Fails unless this can take the selected row's place.
+fn Review.check_short(self, row: Proposal) {
+  claim (succeeds or fails Clash.outdone)
+    == is_free(row.entry.short, @choices, @selected, @talk.value, @book)
+
+  short = row.entry.short
+  if @book.has(short) { fail Refusal.taken }
+  if @talk.has_whole_word(short) { fail Clash.in_talk }
+
+  var others = @book.entries()
+  for index, choice in @choices {
+    if index == @selected { continue }
+    if choice.proposal.entry.short == short { fail Clash.other_row }
+    others.push(choice.proposal.entry)
+  }
+
+  if proposals.is_outdone(row, others, @best_left_out, @talk.value) { fail Clash.outdone }
+}
+
+// Each tick goes with its row.
+fn reranked(choices: [Choice], talk: Talk, book: Book) -> List<Choice> {
+  proved require proposals.are_new(rows_of(choices), talk, book)
+  claim proposals.are_sound(rows_of(result), talk, book) and result.size == choices.size
+  claim every choice in choices { has_row(result, choice.proposal.entry, choice.is_ticked) }
+
+  ticked = ticked_entries(choices)
+  rows = proposals.reranked(choices.map(choice => choice.proposal), talk, book)
+  ranked = rows.map(proposal => Choice { proposal, is_ticked: ticked.has(proposal.entry) })
+  prove rows_of(ranked) == rows
+  prove every index, choice in choices {
+    has_row(ranked, choice.proposal.entry, choice.is_ticked)
+  } by {
+    prove proposals.entries_of(rows_of(choices))[index] == choice.proposal.entry
+    prove proposals.entries_of(rows).has(choice.proposal.entry)
+    ticked_just_if_listed(choices, index, book)
+  }
+
+  ranked
 }
 
 // The rows' own figures can't be added up, since each depends on all of the rows above it.
 fn Review.retick(edit self, take choices: List<Choice>) {
   proved require proposals.are_sound(rows_of(choices), @talk.value, @book)
+  claim @choices == old choices
 
   ticked = ticked_entries(choices)
   proof some_have_room(choices, @book)
@@ -127,4 +194,17 @@ fn Review.retick(edit self, take choices: List<Choice>) {
 proof fn some_have_room(choices: [Choice], book: Book) {
   require book.has_room_for(proposals.entries_of(rows_of(choices)))
   claim book.has_room_for(ticked_in(choices))
+}
+
+// No two rows have the same entry, so a row's entry tells whether it's ticked.
+proof fn ticked_just_if_listed(choices: [Choice], index: Int, book: Book) {
+  require 0 <= index < choices.size and book.has_room_for(proposals.entries_of(rows_of(choices)))
+  claim ticked_in(choices).has(choices[index].proposal.entry) == choices[index].is_ticked
+}
+
+proof fn still_new(before: [Choice], after: [Choice], at: Int, talk: Talk, book: Book) {
+  require 0 <= at < before.size == after.size and after == before.with_item_at(at, after[at])
+  require proposals.are_new(rows_of(before), talk, book)
+  require is_free(after[at].proposal.entry.short, before, at, talk, book)
+  claim proposals.are_new(rows_of(after), talk, book)
 }

@@ -20,6 +20,8 @@ const columns = [
 ]
 
 pub fn show(edit state: App, list_path: Path) {
+  claim never uses files except [adopt_at_enter]
+
   :review(review) = edit state.screen else return
   if state.problem.is_empty() {
     ui.panel("How you did", padding: (1, 0), () => results(review, state.talk.chars.size))
@@ -62,18 +64,30 @@ pub fn show(edit state: App, list_path: Path) {
 
   if review.draft.take() is some(draft) { review.draft = short_form_dialog(edit review, draft) }
 
-  ticked = review.ticked()
   has_misses = not review.missed.is_empty()
   list_view.show_problem(state)
+  adopt_at_enter(edit state, list_path)
+  if has_misses and ui.is_pressed(:char('m'), help: "misses") { state.step_to(:misses(0)) }
+  if ui.is_pressed(:char('p'), help: "passages") { state.open_passages() }
+  if ui.is_pressed(:escape, help: "leave") { state.go_home() }
+}
+
+fn adopt_at_enter(edit state: App, list_path: Path) {
+  // Her list is written only when she adopts, and what's saved and drilled is what's ticked then.
+  claim never uses files except [list_file.add]
+  claim before list_file.add(_, saved) {
+    last ui.is_pressed(key: :enter) returned true and last Review.ticked returned saved
+  }
+
+  claim before Drill.new(drilled, _, _) { list_file.add(entries: drilled) returned _ }
+
+  :review(review) = state.screen else return
+  ticked = review.ticked()
   if not ticked.is_empty() and ui.is_pressed(:enter, help: "adopt") {
     if list_view.try_change(edit state, () => list_file.add(list_path, ticked)) {
       state.screen = :drill(Drill.new(ticked, are_new: true, now: ui.elapsed()))
     }
   }
-
-  if has_misses and ui.is_pressed(:char('m'), help: "misses") { state.step_to(:misses(0)) }
-  if ui.is_pressed(:char('p'), help: "passages") { state.open_passages() }
-  if ui.is_pressed(:escape, help: "leave") { state.go_home() }
 }
 
 // Returns none when it closes.
