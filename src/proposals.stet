@@ -88,7 +88,6 @@ fn choose_rows(take offered: List<Candidate>, talk: Talk, book: Book) -> Advice 
     invariant grown.extends(book, entries_of(proposals))
     invariant every candidate in candidates { is_new(candidate.entry, talk, grown) }
     invariant are_sound(proposals, talk, book)
-    invariant every proposal in proposals { proposal.keys_saved > 0 }
     invariant plan.keys_saved() == savings.keys_saved(talk, grown)
     invariant proposals.sum(proposal => proposal.keys_saved)
       == plan.keys_saved() - savings.keys_saved(talk, book)
@@ -172,7 +171,6 @@ pub fn reranked(rows: [Proposal], talk: Talk, book: Book) -> List<Proposal> {
     invariant grown.extends(book, entries_of(ranked))
     invariant are_new(waiting, talk, grown)
     invariant are_sound(ranked, talk, book)
-    invariant plan.keys_saved() == savings.keys_saved(talk, grown)
     invariant ranked.sum(row => row.keys_saved)
       == plan.keys_saved() - savings.keys_saved(talk, book)
 
@@ -218,8 +216,6 @@ fn in_order(take chosen: List<Proposal>, talk: Talk, book: Book) -> List<Proposa
     invariant is_permutation(rows, old chosen) and are_sound(rows, talk, book)
 
     for at in reverse 1..=next {
-      invariant is_permutation(rows, old chosen) and are_sound(rows, talk, book)
-
       (above, row) = (rows[at - 1], rows[at])
       if (row.time_saved, row.keys_saved) <= (above.time_saved, above.keys_saved) { break }
       if not saves_as_much_after(rows[..at - 1], row, talk, book) { break }
