@@ -44,3 +44,48 @@ The first four are gaps that NOTES.md or README.md names.
 3. **A name that only starts sentences loses its capital.** "Darwin sailed. Darwin wrote." proposes `drw = darwin`, and the box can't change the phrase.
 4. **A number can cost two words.** Typing `1000` for "1,000" drops both "1" and "000".
 5. **A failed adoption doesn't say which row is at fault.** Add `mol = mole` to the file while the review is open. The box still takes `mol` for "molecules". With all twelve ticked, Enter says only "Not saved: you already have that short form." Nothing is lost, but she has to guess the row. The message also stays after she has changed it.
+
+## 2027-01-07, second review, of 0a5ae83
+This one looked at the run, the misses, the passages, the list and a proposal's spelling. It found two small bugs, both in a proposal's capitals. No wrong figure, lost abbreviation or panic was seen. The code is as it was, so the slow change above still stands.
+
+**Tried,** in the built program on a terminal:
+- 600 runs of passages, by Enter and `f`, typed with short forms, capitals, dashes, Backspace and Ctrl-W. Caught, dropped, keys pressed, the cost of misses and what the list saves all matched an independent count. The passages' counts added up, and those that weren't played stayed as they were.
+- A lecture of 9,000 words typed to its end at 2,000 words a minute. Every word was caught, and keys stayed quick. At 12,000 a minute the program falls far behind, but nobody types at that speed.
+- Lists of up to 100,000 abbreviations on the sample talk. The review then took 1.4 s.
+- A list behind a linked folder, a dangling link or a hard link, in a missing folder, or removed while in use. One with a byte-order mark, CRLF, UTF-16 or escape codes. Deleting down to nothing, and odd values of `$XDG_DATA_HOME`.
+- Some 45,000 Unicode characters, each at the start, middle and end of a word, through to adopting. Odd spaces, quotes, headings and numbers.
+- Ctrl-Z in a run, which stops its clock, and SIGTERM and SIGHUP.
+
+For each bug, start with an empty list and press Enter, Esc and Tab. Then `a` and Enter adopt the row.
+
+### Bug 1: a name loses its capital, though the talk has it in mid-sentence
+**Input.**
+
+    Today Dr. Okonkwo speaks. We thank Prof. Okonkwo. Write to okonkwo@example.org.
+
+**Right answer.** `okn = Okonkwo`. README.md says that "a name keeps its capital if the talk has it anywhere but at the start of a sentence". The owner has already called `okn = okonkwo` a fault, since "the student reads the name wrong every time".
+
+**What it did.** It proposed and saved `okn = okonkwo`, and in the next run `dr okn ` gave "dr okonkwo ". Without the last sentence, it's right. These lose the capital too:
+
+| Talk | Proposed |
+|-|-|
+| We read Darwin, since Darwin matters. See darwin.example.org. | `drw = darwin` |
+| One man saw it: Darwin. Only one name mattered: Darwin. | `drw = darwin` |
+
+A test has a colon end a sentence, so the second looks deliberate, but neither README.md nor NOTES.md says so.
+
+### Bug 2: an ordinary phrase keeps a capital that only starts a sentence
+**Input.**
+
+    She said, "The end is near." The next slide shows why. The next slide is blank.
+
+**Right answer.** `tns = the next slide`. NOTES.md says that "a proposal loses a capital that only starts a sentence", and each "The" here starts one.
+
+**What it did.** It proposed and saved `tns = The next slide`, and in the next run `on tns ` gave "on The next slide ". Without the quotation, which doesn't have the phrase in it, it's right.
+
+Likewise, "Wait… Therefore it grows. Therefore we stop." gives `thr = Therefore`. With three full stops in place of `…`, it gives `thr = therefore`.
+
+### For the owner to decide
+1. **A number can be proposed as the short form of another.** "About 2000 came. Then 2000 more left." proposes `20 = 2000`. Once that's adopted, typing `give 20 mg ` gives "give 2000 mg ". Others were `19 = 1945` and `10 = 100000`. No rule is broken, and the first screen warns her of a talk that has "20". But everyday words are avoided because the next talk will have them, and a wrong number is harder to spot than a wrong word.
+2. **A name that's also a word is proposed in small letters.** "Ask Dr. Carpenter. We thank Dr. Carpenter. Her father was a carpenter." gives `crp = carpenter`. That may be best, since `Crp` gives the name, but README.md promises the capital.
+3. **A word can be dropped without ever being shown.** Put four lines of 79 `=` between "Look at this" and "and go on." At 80 columns they push "this" out of the speaker's panel as it's said, and it still counts as dropped. With three lines, it shows.
