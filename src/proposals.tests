@@ -76,6 +76,16 @@ test "an apostrophe inside a word doesn't stop it from being proposed" {
   expect rows_for("We don't know. They don't care.") == ["dn = don't, 2×, 6"]
 }
 
+test "a number isn't proposed, and nor is a phrase that begins with one" {
+  number = each("2000", "-2000", "٢٠٠٠")
+  expect rows_for("About {number} came. Then {number} more left.").is_empty()
+  expect rows_for("Add 500 grams now. Weigh 500 grams later.") == ["gr = grams, 2×, 6"]
+}
+
+test "a phrase may have a number after its first word" {
+  expect rows_for("See page 12 of it. Read page 12 again.") == ["p1 = page 12, 2×, 10"]
+}
+
 table Said | text: Str   | is_clean: Bool {
   plain    | "membrane"  | true
   inside   | "o'clock"   | true

@@ -584,6 +584,17 @@ test "a short form is tidied, and can be changed again" {
   expect io.read_text("list") == "cg = concentration gradient\nmcl = molecules\n"
 }
 
+test "her own short forms may begin with a digit, and stand for a number" {
+  var trainee = Trainee.new("See page 12 of it. Read page 12 again.")
+  _ = trainee.press("aa2k\r2000\r")
+  _ = trainee.press(escape)
+  _ = trainee.sit_out()
+  _ = trainee.open_box("p1")
+  expect trainee.enter_short("42").contains("[x] 42 page 12 2× 10 ")
+  _ = trainee.press("\r")
+  expect io.read_text("list") == "2k = 2000\n42 = page 12\n"
+}
+
 test "Esc closes the box and changes nothing" {
   var trainee = Trainee.reviewing_sample()
   review = trainee.press("")
