@@ -44,6 +44,9 @@ pub fn advise(talk: Talk, book: Book, pace: Pace) -> Advice {
     every earlier in 0..later { proposed[earlier].entry.short != proposed[later].entry.short }
   }
 
+  // No number that she types can turn into something else because of a proposal.
+  claim every proposal in proposed { not shorts.begins_with_digit(proposal.entry.short) }
+
   // Each saves something, and together they claim just what adopting them all would save.
   claim every proposal in proposed { proposal.keys_saved > 0 }
   claim proposed.sum(proposal => proposal.keys_saved)

@@ -1,4 +1,5 @@
 // Makes up short forms that are easy to guess: a phrase's initials, or a word's consonants.
+import unicode
 import ./book { Book, Entry }
 import ./talk { Talk }
 import ./words
@@ -47,6 +48,10 @@ fn usable(short: Str, phrase: Str, talk: Talk, book: Book) -> Entry? {
 
 fn is_free(short: Str, talk: Talk, book: Book) -> Bool {
   not book.has(short) and not talk.has_word(short) and not everyday_words.has(short)
+}
+
+pub fn begins_with_digit(short: Str) -> Bool {
+  short.chars.first() is some(first) and unicode.is_digit(first)
 }
 
 // How long the phrase's short form is if the first idea for it is free.
