@@ -13,6 +13,7 @@ const titles: List<Text> = ["Dr", "Mr", "Mrs", "Ms", "Prof", "St"]
 pub data Phrase { text: Text, keys: List<Text>, spans: List<Span> }
 
 // A phrase is words with only a space between each and the next, and no apostrophe at their edges.
+// It doesn't begin with a number.
 pub fn repeated(talk: Talk) -> List<Phrase> {
   var found = List<Phrase>(), firsts = List.filled_by(talk.words.size, index => Size(index))
   firsts.retain(first => not has_outer_apostrophe(talk, first))
@@ -27,7 +28,7 @@ pub fn repeated(talk: Talk) -> List<Phrase> {
     firsts = []
     for _, places in by_spelling {
       spans = without_overlaps(places.map(first => span_of(talk, first, size)))
-      if spans.size < 2 { continue }
+      if spans.size < 2 or begins_with_number(talk, spans[0]) { continue }
       keys = talk.words[places[0]..places[0] + size].map(word => word.key)
       found.push(Phrase { text: plainest_spelling(talk, spans), keys, spans })
       firsts.extend(places.filter(first => runs_on(talk, first + size - 1)))
@@ -51,6 +52,13 @@ fn runs_on(talk: Talk, index: Size) -> Bool {
 fn has_outer_apostrophe(talk: Talk, index: Size) -> Bool {
   span = talk.words[index].span
   words.is_apostrophe(talk.chars[span.start]) or words.is_apostrophe(talk.chars[span.end - 1])
+}
+
+// Its short form would look like another number, and expand when she typed that one.
+fn begins_with_number(talk: Talk, span: Span) -> Bool {
+  talk.chars[span.start..span.end].first_where(char => words.is_letter_or_digit(char))
+      is some(first)
+    and unicode.is_digit(first)
 }
 
 fn without_overlaps(spans: [Span]) -> List<Span> {

@@ -80,6 +80,7 @@ fn choose_rows(take offered: List<Candidate>, talk: Talk, book: Book) -> Advice 
   proved require every candidate in offered { is_new(candidate.entry, talk, book) }
   claim are_sound(result.proposals, talk, book)
   claim every proposal in result.proposals { proposal.keys_saved > 0 }
+  claim every proposal in result.proposals { not shorts.begins_with_digit(proposal.entry.short) }
   claim result.book.extends(book, entries_of(result.proposals))
   claim result.proposals.sum(proposal => proposal.keys_saved)
     == savings.keys_saved(talk, result.book) - savings.keys_saved(talk, book)
@@ -91,6 +92,7 @@ fn choose_rows(take offered: List<Candidate>, talk: Talk, book: Book) -> Advice 
     invariant grown.extends(book, entries_of(proposals))
     invariant every candidate in candidates { is_new(candidate.entry, talk, grown) }
     invariant are_sound(proposals, talk, book)
+    invariant every proposal in proposals { not shorts.begins_with_digit(proposal.entry.short) }
     invariant plan.keys_saved() == savings.keys_saved(talk, grown)
     invariant proposals.sum(proposal => proposal.keys_saved)
       == plan.keys_saved() - savings.keys_saved(talk, book)
@@ -253,7 +255,11 @@ fn saves_as_much_after(above: [Proposal], row: Proposal, talk: Talk, book: Book)
 }
 
 spec fn is_new(entry: Entry?, talk: Talk, book: Book) -> Bool {
-  if entry is some(made) { not book.has(made.short) and not talk.says(made.short) }
+  if entry is some(made) {
+    not book.has(made.short)
+      and not talk.says(made.short)
+      and not shorts.begins_with_digit(made.short)
+  }
 }
 
 // The repeated phrases that she doesn't have yet.

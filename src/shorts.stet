@@ -27,6 +27,7 @@ const everyday_words: Set<Text> = Set.of(everyday_text.words().map(word => "{wor
 // Returns none if the phrase is too short to be worth a short form, or all of its forms are taken.
 pub fn invent(phrase: Str, talk: Talk, book: Book) -> Entry? {
   claim if result is some(entry) { not book.has(entry.short) and not talk.says(entry.short) }
+  claim if result is some(entry) { not begins_with_digit(entry.short) }
 
   forms = ideas(phrase)
   for form in forms {
@@ -46,8 +47,12 @@ fn usable(short: Str, phrase: Str, talk: Talk, book: Book) -> Entry? {
   if is_worthwhile and is_free(entry.short, talk, book) { entry } else { none }
 }
 
+// Any talk may have a number, as it may an everyday word.
 fn is_free(short: Str, talk: Talk, book: Book) -> Bool {
-  not book.has(short) and not talk.has_word(short) and not everyday_words.has(short)
+  not book.has(short)
+    and not talk.has_word(short)
+    and not everyday_words.has(short)
+    and not begins_with_digit(short)
 }
 
 pub fn begins_with_digit(short: Str) -> Bool {

@@ -4,8 +4,10 @@ import unicode
 // The characters from `start` up to `end`.
 pub data Span { start: Size, end: Size } where start < end
 
-pub fn is_alphanumeric(char: Char) -> Bool {
-  (unicode.is_letter(char) and not is_apostrophe(char)) or unicode.is_digit(char) or is_accent(char)
+pub fn is_alphanumeric(char: Char) -> Bool { is_letter_or_digit(char) or is_accent(char) }
+
+pub fn is_letter_or_digit(char: Char) -> Bool {
+  (unicode.is_letter(char) and not is_apostrophe(char)) or unicode.is_digit(char)
 }
 
 pub fn is_accent(char: Char) -> Bool { unicode.category(char) is :nonspacing_mark | :spacing_mark }
