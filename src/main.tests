@@ -90,6 +90,28 @@ test "a list with carriage returns alone for line ends is refused, and left as i
   })
 }
 
+test "a list with another kind of break between its lines is refused, and left as it was"
+    with scenarios {
+  with_machine(() => {
+    for line_break in "\u{2028}\u{2029}\u{85}\u{c}\u{b}".chars {
+      for first in ["cm = cell membrane", "# Biology"] {
+        text = "{first}{line_break}bc = because\n"
+        write_file("mine.txt", text)
+        expect_refusal("talk.txt --list mine.txt", 1, "line 1: the line ends")
+        expect read_file("mine.txt") == text
+      }
+    }
+  })
+}
+
+test "a list opens if such a break only ends a line, or a form feed has a line to itself"
+    with scenarios {
+  with_machine(() => {
+    write_file("mine.txt", "cm = cell membrane\u{2028}\n\u{c}\nbc = because\n")
+    press(launch("talk.txt --list mine.txt"), "\rcm bc!", "cell membrane because!")
+  })
+}
+
 test "a list opens with CRLF, and with a carriage return at its very end" with scenarios {
   with_machine(() => {
     write_file("mine.txt", "cm = cell membrane\r\nbc = because\r")
