@@ -101,17 +101,28 @@ test "the file agrees with a plain list, whatever is added and deleted" (steps: 
 type Line = entry | comment | blank
 
 // Each is one line end or more, to someone who looks at the file in an editor.
-table Ending | text: Str      | line_feeds: Int {
-  lf         | "\n"           | 1
-  crlf       | "\r\n"         | 1
-  cr         | "\r"           | 0
-  padded_cr  | " \r\t"        | 0
-  doubled    | "\r\r\n"       | 1
-  reversed   | "\n\r"         | 1
-  wide_space | "\r\u{a0}\r\n" | 1
+table Ending | text: Str                              | line_feeds: Int {
+  lf         | "\n"                                   | 1
+  crlf       | "\r\n"                                 | 1
+  cr         | "\r"                                   | 0
+  padded_cr  | " \r\t"                                | 0
+  doubled    | "\r\r\n"                               | 1
+  reversed   | "\n\r"                                 | 1
+  wide_space | "\r\u{a0}\r\n"                         | 1
+  line_mark  | "\u{2028}"                             | 0
+  paragraph  | " \u{2029} "                           | 0
+  next_line  | "\u{85}"                               | 0
+  form_feed  | "\u{c}"                                | 0
+  tab_down   | "\u{b}"                                | 0
+  page       | "\n\u{c}\n"                            | 2
+  all_marks  | "\u{2028}\u{2029}\u{85}\u{c}\u{b}\r\n" | 1
 }
 
 type Lines = List<(Line, Ending)> where it.size <= 6
+
+fn commonplace(ending: Str) -> Text {
+  Text.from_chars(ending.char_list().filter(char => char is ' ' | '\t' | '\r' | '\n' | '\u{c}'))
+}
 
 test "whatever its line ends, a file gives every abbreviation that she sees in it, or is refused" (
   lines: Lines,
@@ -127,8 +138,9 @@ test "whatever its line ends, a file gives every abbreviation that she sees in i
       :blank => ""
     })
 
-    // The file takes a line of wide spaces for a mistake, so they only follow other text.
-    text.add(if line is :blank { ending.text.replace("\u{a0}", "") } else { ending.text })
+    // The file takes a line of only wide spaces or rare breaks for a mistake, so they only follow
+    // other text.
+    text.add(if line is :blank { commonplace(ending.text) } else { ending.text })
     line_number += ending.line_feeds
   }
 
@@ -148,6 +160,23 @@ test "whatever its line ends, a file gives every abbreviation that she sees in i
   expect add("list", [cm()]).entries() == seen + [cm()]
   for index, entry in seen {
     expect remove("list", entry).entries() == seen[index + 1..] + [cm()]
+  }
+}
+
+test "of all whitespace, just what can end a line is a mistake inside one, and none is ever saved" {
+  // These are Unicode's mandatory breaks, but for the line feed.
+  breaks = "\r\u{b}\u{c}\u{85}\u{2028}\u{2029}".char_list()
+  for code in 0..=0x10ffff {
+    char = Char.of(u32(code)) else continue
+    if char == '\n' or not (char.is_space() or breaks.has(char)) { continue }
+    line = "cm = cell{char}membrane\n"
+    if breaks.has(char) {
+      expect parse(line) fails Damaged { line_number: 1, .. }
+    } else {
+      expect parse(line).entries() == [cm()]
+    }
+
+    expect edited("", :add([Entry.new("cm", "cell{char}membrane")])) == "cm = cell membrane\n"
   }
 }
 
