@@ -59,7 +59,8 @@ The ticket has Enter give a row the short form that she typed. In these places t
 - A short form is letters and digits, and matches with or without capitals. A capital first letter carries over to the expansion.
 - Her own short form may be a word of the talk, since a list outlives any one talk. She's warned of it, and it costs a Backspace there, which is taken off the savings.
 - A change takes effect only once it's saved. A list file with a mistake is reported by line, and is never written over.
-- It's a mistake if a line, even a comment, has a carriage return with something other than whitespace both before and after it. The report blames the line ends.
+- It's a mistake if a line, even a comment, has a carriage return, a form feed, a vertical tab, U+0085, U+2028 or U+2029 with something other than whitespace both before and after it. The report blames the line ends.
+- A blank line, and the start of a comment before its `#`, may have only spaces, tabs, carriage returns and form feeds. Any other whitespace there is a mistake.
 - The usual list file can't be a link to another folder, even if `--list` names it. Any other link that `--list` names is followed.
 - The file is read again when a run, a review or the list screen opens, but not when she comes back to a review. If it can't be, she goes on with the list that she had, and the review and the list screen say so.
 

@@ -6,7 +6,7 @@ pub table Refusal | message: Str {
   bad_short       | "a short form is one word, of letters and digits"
   no_long         | "say what the short form stands for"
   taken           | "you already have that short form"
-  line_ends       | "the line ends have to be LF or CRLF, not a carriage return alone"
+  line_ends       | "the line ends have to be LF or CRLF, not a carriage return alone or other break"
 }
 
 // `short` has no capitals, so that it matches however it's typed.

@@ -145,12 +145,17 @@ fn parse_line(line: Str) -> Entry? {
   while content.strip_prefix("\u{feff}") is some(rest) { content = rest }
 
   // She sees two lines here, so taking them as one would hide the second, or delete it too.
-  if unicode.trim(content).has('\r') { fail book.Refusal.line_ends }
+  if unicode.trim(content).chars.any(char => breaks_line(char)) { fail book.Refusal.line_ends }
 
   content = content.trim()
   if content.is_empty() or content.starts_with("#") { return none }
   (short, some(long)) = content.cut('=') else fail book.Refusal.no_long
   Entry.new(short, long)
+}
+
+// An editor may start a new line at any of these, as it does at a line feed.
+fn breaks_line(char: Char) -> Bool {
+  char is '\r' | '\u{b}' | '\u{c}' | '\u{85}' | '\u{2028}' | '\u{2029}'
 }
 
 proof fn split_again(lines: [[u8]]) {

@@ -455,12 +455,16 @@ test "the review fits with twelve proposals, a long run's figures and a problem 
   _ = trainee.wait(8s)
   _ = trainee.press("good {"because ".repeat(20)}")
   _ = trainee.wait(2h)
-  is_spoiled = each(false, true)
-  if is_spoiled { io.save("list", "shopping\n") }
+  (file, reason) = each(
+    ("bc = because\n", ""),
+    ("shopping\n", "say what the short form stands for"),
+    ("\n".repeat(1999) + "a = b\u{2028}c = d\n", "or other break."),
+  )
+  io.save("list", file)
 
   screen = squeezed(trainee.press("\ta"))
   expect screen.count("[x]") == 12 and not screen.contains("…")
-  expect screen.contains("say what the short form stands for") == is_spoiled
+  expect screen.contains(reason) and screen.contains("can't be read") == not reason.is_empty()
   for text in [
     "How you did",
     "Dropped 10289",
