@@ -629,6 +629,27 @@ test "the box keeps what it can't take, and says why" {
   expect_tpr_is_chosen(edit trainee)
 }
 
+test "the box takes a short form that saves keys, though a phrase that's left out would save more" {
+  var trainee = Trainee.reviewing_sample()
+  _ = trainee.open_box("dfs")
+  screen = trainee.enter_short("diff")
+  expect screen.contains("[ ] tc the cell 8× 18 3.6 s │ │ [x] diff diffusion 3× 15 3.0 s │ │ Each")
+  expect screen.count("[ ]") == 11 and trainee.selected_row().starts_with("[x] diff ")
+  expect screen.contains("The 1 that you've ticked would save 15 keys.")
+}
+
+test "the box refuses a short form that's as long as its phrase, if nothing else is wrong" {
+  var trainee = Trainee.reviewing_sample()
+  _ = trainee.open_box("tc")
+  refused = trainee.enter_short("thecellx")
+  expect shows_box(refused, "the cell", "thecellx")
+  expect refused.contains("must be shorter than the phrase")
+  expect trainee.enter_short("thecell").contains("[x] thecell the cell 8× 3 0.6 s │ │ Each")
+
+  _ = trainee.open_box("dfs")
+  expect trainee.enter_short("diffusion").contains("that's a word in this talk")
+}
+
 test "while the box is open, the review's keys don't work" {
   var trainee = Trainee.new(sample.utf8_lossy(), [("bc", "because")])
   _ = trainee.caption("\r", "because ")
