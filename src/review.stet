@@ -112,6 +112,12 @@ pub fn Review.change_short(edit self, typed: Str) {
 
   claim if fails { identical(self, old self) }
 
+  // It's taken just if it's well made, free, and shorter than the phrase.
+  claim succeeds
+    == (before[at].proposal.entry.with_short(typed) returns hers
+      and is_free(hers.short, before, at, @talk.value, @book)
+      and hers.short.char_count() < before[at].proposal.entry.long.char_count())
+
   // The row that's selected afterward has her short form for the same phrase, and is ticked.
   claim if succeeds {
     @choices.get(@selected) is some(changed)

@@ -88,6 +88,18 @@ test "a row that overlaps another, or one of hers, isn't held to what's left out
   expect review.summary().ends_with("+abcdefghijklmnopqrstuv 0")
 }
 
+test "whatever a row overlaps, it takes a new short form just if that has fewer characters" {
+  var review = review_of(sample.utf8_lossy(), [("uc", "up the concentration")])
+  review.selected = each(0..12)
+  size = review.choices[review.selected].proposal.entry.long.char_count()
+
+  // The second is one character, of two bytes, once its accent has joined it.
+  letter = each("q", "E\u{301}")
+  expect review.change_short(letter.repeat(size + 1)) fails Clash(_)
+  expect review.change_short(" {letter.repeat(size)} ") fails Clash(_)
+  expect review.change_short(" {letter.repeat(size - 1)} ") succeeds
+}
+
 table Typed  | text: Str {
   one_letter | "q"
   capitals   | " ZZ "
