@@ -1,10 +1,7 @@
 # Notes
 
 ## Open questions
-The ticket has Enter give a row the short form that she typed. In these places that would break a rule that must always hold, so the rule was kept.
-- **May she give a row a word of the talk?** The list screen takes one, with a warning, but a row is still a proposal, and rule 1 covers those. For now the box refuses it, and she can add it on the list screen.
-- **May she choose a short form so long that a phrase that's left out would save more?** Rule 6 says no, and the ticket lets no row give way to that phrase. For now the box refuses it, but only where neither phrase overlaps a row's or one in her list. That can refuse a natural choice. On the sample talk, `diff` for "diffusion" would save 15 keys, and "comes from", which is left out, would save 16.
-- **May a change move rows?** The ticket doesn't say, and rule 6 needs it. For now the rows are put in order again, and the selection follows hers.
+None.
 
 ## Rules that must always hold
 1. A short form that's proposed to me is never one that I have, one that's proposed beside it, or a word in the talk.
@@ -12,7 +9,7 @@ The ticket has Enter give a row the short form that she typed. In these places t
 3. If I'm told that I'd save so many keys, I really can type the talk in that many fewer. Phrases that overlap aren't both counted.
 4. Each word that's spoken is caught, dropped or still waiting, and only one of those. I'm credited only for words that I typed, in order and in time.
 5. An abbreviation that I've saved is never lost or replaced unless I delete it.
-6. Where phrases overlap neither each other nor one in my list, no row of the review saves more time than a row above it, and none that's left out would save more in the last row's place.
+6. Where phrases overlap neither each other nor one in my list, no row of the review saves more time than a row above it, before or after any change. As the review opens, none that's left out would save more in the last row's place.
 7. If I'm told that my misses cost so many keys, I really could have typed the same captions, capitals aside, in at least that many fewer.
 8. Every word of the talk is in just one passage, and a run never scores or re-marks a word outside what it plays.
 9. What's adopted and drilled for a row is just the short form and phrase that the row has when I adopt it.
@@ -80,8 +77,8 @@ The ticket has Enter give a row the short form that she typed. In these places t
 **Changing a row's short form**
 - The box refuses a short form that her list or another row has, ticked or not. A row's own is taken, which just ticks it, and one that a row has given up is free.
 - A word of the talk is refused as scoring reads it, so `dont` is if the talk has "don't". An everyday word that the talk doesn't have is taken, and so is part of a word, such as the `ray` of "x-ray".
+- A short form's length is its characters once it's tidied, so spaces around it don't count, and an accent that joins its letter adds nothing. The phrase's spaces do count.
 - After a change, all of the rows are counted and put in order again, by the same rules as at first. None comes or goes, so a row may then save nothing.
-- For rule 6, a phrase that's left out is weighed as it was when the review opened, even if a change frees a better short form for it.
 - Her changes last as long as her ticks do.
 
 **The drill**

@@ -25,9 +25,8 @@ pub data Proposal {
   time_saved: Duration,
 }
 
-// `book` is her list as it would be with all of the proposals. `best_left_out` is the most time
-// that a phrase would save if it had a row, of those that overlap nothing in `book`.
-pub data Advice { proposals: List<Proposal>, book: Book, best_left_out: Duration }
+// `book` is her list as it would be with all of the proposals.
+pub data Advice { proposals: List<Proposal>, book: Book }
 
 // `entry` is what the phrase would get as the next row, if it can have a short form at all.
 data Candidate { subject: Subject, entry: Entry? }
@@ -121,46 +120,7 @@ fn choose_rows(take offered: List<Candidate>, talk: Talk, book: Book) -> Advice 
     replace_taken(edit candidates, talk, grown)
   }
 
-  Advice {
-    proposals: in_order(proposals, talk, book),
-    book: grown,
-    best_left_out: best_left_out(candidates, proposals, talk, grown),
-  }
-}
-
-// One that's left out may have a numbered short form, and so beat a row, only because that row has
-// used up the others. It would save no more in the row's place, so the rows are the limit.
-fn best_left_out(candidates: [Candidate], rows: [Proposal], talk: Talk, book: Book) -> Duration {
-  if rows.size < max_proposals { return 0s }
-  covered = covered_by(book.entries(), talk)
-  clear = candidates.filter_map(candidate => {
-    if overlaps(candidate.subject, covered) { return none }
-    candidate.subject.key_time * try estimate(candidate, [])
-  })
-
-  best = clear.max() else return 0s
-  (rows.map(row => row.time_saved) + [best]).min() else panic("there are rows")
-}
-
-// Whether the row overlaps none of these other entries, and its short form would save less time
-// than `best_left_out`. Where phrases overlap, nothing is promised of those that are left out.
-pub fn is_outdone(row: Proposal, others: [Entry], best_left_out: Duration, talk: Talk) -> Bool {
-  row.subject.key_time * gains(row.subject.value, row.entry, []).sum() < best_left_out
-    and not overlaps(row.subject.value, covered_by(others, talk))
-}
-
-// For each character of the talk, whether it's in one of these entries' phrases.
-fn covered_by(entries: [Entry], talk: Talk) -> List<Bool> {
-  var covered = List.filled(talk.chars.size, false)
-  for entry in entries {
-    for span in savings.places(talk, entry.long) { covered[span.start..span.end].fill(true) }
-  }
-
-  covered
-}
-
-fn overlaps(subject: Subject, covered: [Bool]) -> Bool {
-  subject.phrase.spans.any(span => covered[span.start..span.end].has(true))
+  Advice { proposals: in_order(proposals, talk, book), book: grown }
 }
 
 // Counts these rows and puts them in order again, as `advise` does, but keeps every one of them.

@@ -557,36 +557,23 @@ test "rows that are ranked again with the same short forms come out as they were
 type Letters = Int where 1 <= it <= 14
 type Renames = List<(u8, Letters)> where it.size <= 4
 
-test "whatever short forms she's allowed, rows that overlap nothing stay in order and are the best" (
+test "whatever short forms she chooses, rows that overlap nothing stay in order" (
   sitting: Sitting,
   renames: Renames,
 ) {
-  (talk, hers, pace) = (sitting.talk(), sitting.book(), sitting.pace())
-  advice = advise(talk, hers, pace)
-  left_out = rivals(talk, advice.book, pace).map(rival => rival.0)
-  var rows = copy advice.proposals
-  lowest = rows.map(row => row.time_saved).min() else return
+  (talk, hers) = (sitting.talk(), sitting.book())
+  var rows = advise(talk, hers, sitting.pace()).proposals
+  if rows.is_empty() { return }
   for step, (pick, letters) in renames {
     at = pick % rows.size
-    var changed = copy rows
-    changed[at].entry = rows[at].entry.with_short("{"q".repeat(letters - 1)}{step}")
-    is_refused = is_outdone(changed[at], all_but(at, rows, hers), advice.best_left_out, talk)
-    ranked = reranked(changed, talk, hers)
-
-    // A change is refused just when it would make a row lose to a phrase that's left out.
-    var is_beaten = false
-    for index, row in ranked {
+    rows[at].entry = rows[at].entry.with_short("{"q".repeat(letters - 1)}{step}")
+    rows = reranked(rows, talk, hers)
+    for index, row in rows {
       var others = Book.new()
-      for entry in all_but(index, ranked, hers) { others.add(entry) }
+      for entry in all_but(index, rows, hers) { others.add(entry) }
       if overlaps_any(talk, row.entry.long, others) { continue }
-      for above in ranked[..index] { expect row.time_saved <= above.time_saved }
-      if row.time_saved < lowest and left_out.any(time => time > row.time_saved) {
-        is_beaten = true
-      }
+      for above in rows[..index] { expect row.time_saved <= above.time_saved }
     }
-
-    expect is_refused == is_beaten
-    if not is_refused { rows = ranked }
   }
 }
 

@@ -16,7 +16,7 @@ pub data Draft { short: Text, problem: Text = "" }
 pub table Clash | message: Str {
   other_row     | "another row has that short form"
   in_talk       | "that's a word in this talk"
-  outdone       | "too long, so a phrase that's left out would save more"
+  too_long      | "a short form must be shorter than the phrase"
 }
 
 pub type Review {
@@ -33,7 +33,6 @@ pub type Review {
   // What the figures are counted for.
   talk: Frozen<Talk>,
   book: Book,
-  best_left_out: Duration,
 }
   claim proposals.are_sound(rows_of(@choices), @talk.value, @book)
   claim @saved_already == savings.keys_saved(@talk.value, @book)
@@ -78,7 +77,6 @@ pub fn Review.new(practice: Practice, talk: Frozen<Talk>, book: Book, had: Book)
     saved_already,
     talk,
     book,
-    best_left_out: advice.best_left_out,
   }
 }
 
@@ -137,30 +135,27 @@ pub fn Review.change_short(edit self, typed: Str) {
   var choices = copy @choices
   choices[@selected].proposal.entry = entry
   choices[@selected].is_ticked = true
-  @check_short(choices[@selected].proposal)
+  @check_short(entry)
   proof still_new(@choices, choices, @selected, @talk.value, @book)
   @retick(reranked(choices, @talk.value, @book))
   @selected =
     @choices.find_where(choice => choice.proposal.entry == entry) else panic("every row is kept")
 }
 
-// Fails unless this can take the selected row's place.
-fn Review.check_short(self, row: Proposal) {
-  claim (succeeds or fails Clash.outdone)
-    == is_free(row.entry.short, @choices, @selected, @talk.value, @book)
+// Fails unless this can take the selected row's place. Its length is the last reason that's given.
+fn Review.check_short(self, entry: Entry) {
+  spec is_new = is_free(entry.short, @choices, @selected, @talk.value, @book)
+  claim (succeeds or fails Clash.too_long) == is_new
+  claim succeeds == (is_new and entry.short.char_count() < entry.long.char_count())
 
-  short = row.entry.short
+  short = entry.short
   if @book.has(short) { fail Refusal.taken }
   if @talk.has_whole_word(short) { fail Clash.in_talk }
-
-  var others = @book.entries()
   for index, choice in @choices {
-    if index == @selected { continue }
-    if choice.proposal.entry.short == short { fail Clash.other_row }
-    others.push(choice.proposal.entry)
+    if index != @selected and choice.proposal.entry.short == short { fail Clash.other_row }
   }
 
-  if proposals.is_outdone(row, others, @best_left_out, @talk.value) { fail Clash.outdone }
+  if short.char_count() >= entry.long.char_count() { fail Clash.too_long }
 }
 
 // Each tick goes with its row.

@@ -67,25 +67,27 @@ test "a row that's left with nothing to save stays" {
 
 const sample: [u8] = embed "../talks/cells.txt"
 
-test "a row can't be made to save less than a phrase that's left out" {
+test "a row can be made to save less than a phrase that's left out" {
   // "Comes from" is left out, and would save 16 keys.
   var review = review_of(sample.utf8_lossy())
   review.select("mlc")
-  before = copy review
-  expect review.change_short("molecu") fails Clash.outdone
-  expect review == before
-  expect review.change_short("molec") succeeds
-
+  review.change_short("molecu")
   review.select("iow")
   review.change_short("inotwo")
-  expect review.summary().ends_with("+molec 20, dfs 18, tc 18, +inotwo 16")
+  expect review.summary().ends_with("dfs 18, tc 18, +inotwo 16, +molecu 15")
 }
 
-test "a row that overlaps another, or one of hers, isn't held to what's left out" {
-  var review = review_of(sample.utf8_lossy(), [("uc", "up the concentration")])
-  review.select(each("tc", "cg"))
-  review.change_short("abcdefghijklmnopqrstuv")
-  expect review.summary().ends_with("+abcdefghijklmnopqrstuv 0")
+test "a short form that's too long is refused for any other reason first" {
+  var review = review_of(three_terms, [("bcbcbcbcbc", "because")])
+  review.change_short("cellmembrane")
+  review.select("org")
+  before = copy review
+  expect review.change_short("an organism") fails Refusal.bad_short
+  expect review.change_short("bcbcbcbcbc") fails Refusal.taken
+  expect review.change_short("cellmembrane") fails Clash.other_row
+  expect review.change_short("glycolysis") fails Clash.in_talk
+  expect review.change_short("organisms") fails Clash.too_long
+  expect review == before
 }
 
 test "whatever a row overlaps, it takes a new short form just if that has fewer characters" {
@@ -95,8 +97,8 @@ test "whatever a row overlaps, it takes a new short form just if that has fewer 
 
   // The second is one character, of two bytes, once its accent has joined it.
   letter = each("q", "E\u{301}")
-  expect review.change_short(letter.repeat(size + 1)) fails Clash(_)
-  expect review.change_short(" {letter.repeat(size)} ") fails Clash(_)
+  expect review.change_short(letter.repeat(size + 1)) fails Clash.too_long
+  expect review.change_short(" {letter.repeat(size)} ") fails Clash.too_long
   expect review.change_short(" {letter.repeat(size - 1)} ") succeeds
 }
 

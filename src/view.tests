@@ -619,7 +619,7 @@ test "the box keeps what it can't take, and says why" {
     ("", "a short form is one word, of letters and digits"),
     ("CG", "another row has that short form"),
     ("door", "that's a word in this talk"),
-    ("atransportprot", "a phrase that's left out would save more"),
+    ("atransportproteinxx", "a short form must be shorter than the phrase"),
   ] {
     screen = trainee.enter_short(typed)
     expect shows_box(screen, "a transport protein", typed) and screen.contains(reason)
