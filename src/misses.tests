@@ -82,6 +82,11 @@ test "a miss costs no more than its phrase's length, nor than the characters tha
   expect missed_in("\u{1e96}an", [("h", "H\u{331}an")]) == "h 1× 2"
 }
 
+test "a miss is found though she typed an accent apart, in any of its words or marks" {
+  expect missed_in("le cafe\u{301} le le", [("c", "le café")]) == "c 1× 6"
+  expect missed_in("a=\u{338}b a a", [("n", "a≠b")]) == "n 1× 2"
+}
+
 // These overlap, have marks at their edges, and have short forms among their words.
 const awkward: List<(Text, Text)> = [
   ("x", "bee"),
