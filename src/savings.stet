@@ -176,7 +176,8 @@ pub fn places(talk: Talk, phrase: Str) -> List<words.Span> {
   places_in(talk.chars, talk.starts, phrase)
 }
 
-// The same for any text. `word_starts` has where each of its words starts, by its folded spelling.
+// The same for any text. `word_starts` has where each of its words starts, in order, by its
+// folded spelling.
 pub fn places_in(
   chars: [Char],
   word_starts: Map<Text, List<Size>>,
@@ -190,7 +191,7 @@ pub fn places_in(
 
   letters = phrase.char_list()
   wanted = words.fold(letters)
-  breaks = letters.count(char => not is_word_char(char))
+  breaks = breaks_in(letters)
   possible_starts(chars, word_starts, letters).filter_map(start => {
     if start > 0 and is_word_char(chars[start - 1]) { return none }
     end = try end_after(breaks, chars, start)
@@ -199,18 +200,20 @@ pub fn places_in(
   })
 }
 
-// A phrase is looked up by its first word, which a lone dash or quote isn't. One that has no word
-// is tried wherever its first mark is.
+// A phrase is looked up by its rarest word, since a great many phrases begin with a common one, and
+// is kept where its others are said too. One that has no word is tried wherever its first mark is.
 fn possible_starts(
   chars: [Char],
   word_starts: Map<Text, List<Size>>,
   phrase: [Char],
 ) -> List<Size> {
-  first_word =
-    words.spans(phrase).first_where(span => not words.key(phrase[span.start..span.end]).is_empty())
-  if first_word is some(word) {
-    found = word_starts.get(words.fold(phrase[word.start..word.end])) else return []
-    return found.filter_map(at => Size.of(at - word.start))
+  var others = landmarks(phrase, word_starts)
+  if others.find_min_by(word => word.said_at.size) is some(index) {
+    rarest = others.remove(index)
+    return rarest.said_at.filter_map(at => {
+      start = try start_before(rarest.breaks_before, chars, at)
+      if others.all(word => word.is_in_place(chars, start)) { start } else { none }
+    })
   }
 
   mark = words.fold_char(phrase.first() else return [])
@@ -220,6 +223,50 @@ fn possible_starts(
   }
 
   starts
+}
+
+// A word of a phrase. `said_at` is where the text has it, in order, and `breaks_before` counts the
+// spaces and punctuation marks before it in the phrase.
+data Landmark { said_at: [Size], breaks_before: Size }
+
+// Whether the text has this word where a phrase that began at `start` would.
+fn Landmark.is_in_place(self, chars: [Char], start: Size) -> Bool {
+  var at = start
+  if @breaks_before > 0 {
+    at = (end_after(@breaks_before - 1, chars, start) else return false) + 1
+  }
+
+  @said_at.get(@said_at.partition_point(said => said < at)) == at
+}
+
+// The phrase's first word, and each that follows a space. A lone dash or quote isn't a word. One
+// that follows a mark is left out, since it would begin with that mark's accent if she typed it
+// apart, as she may for "≠".
+fn landmarks(phrase: [Char], word_starts: Map<Text, List<Size>>) -> List<Landmark> {
+  var found = List<Landmark>()
+  for span in words.spans(phrase) {
+    word = phrase[span.start..span.end]
+    if words.key(word).is_empty() { continue }
+    if found.is_empty() or phrase[span.start - 1] == ' ' {
+      said_at: [Size] = word_starts.get(words.fold(word)) else []
+      found.push(Landmark { said_at, breaks_before: breaks_in(phrase[..span.start]) })
+    }
+  }
+
+  found
+}
+
+fn breaks_in(chars: [Char]) -> Size { chars.count(char => not is_word_char(char)) }
+
+// Where a phrase would start, if it has this many spaces and punctuation marks before `at`.
+fn start_before(breaks: Size, chars: [Char], at: Size) -> Size? {
+  var start = at
+  for _ in 0..breaks {
+    if start == 0 { return none }
+    start = words.last_word_start(chars[..start - 1])
+  }
+
+  start
 }
 
 // Where a phrase would end, if it has this many spaces and punctuation marks. Its length doesn't
