@@ -709,6 +709,22 @@ test "a short form of hers that the file has gained meanwhile isn't adopted over
   expect io.read_text("list") == "tpr = temperature\ntrp = a transport protein\n"
 }
 
+test "an adoption that fails names the short form, until she changes it" {
+  var trainee = Trainee.reviewing_sample()
+  _ = trainee.press("a")
+  io.save("list", "mlc = my local college\n")
+  refused = trainee.press("\r")
+  expect refused.contains("Not saved: you already have the short form mlc.")
+  expect refused.count("[x]") == 12 and io.read_text("list") == "mlc = my local college\n"
+
+  _ = trainee.open_box("mlc")
+  expect not trainee.enter_short("mol").contains("Not saved")
+  _ = trainee.press("\r")
+  saved = list_file.load("list").entries()
+  expect saved.size == 13 and saved.has(Entry.new("mlc", "my local college"))
+  expect saved.has(Entry.new("mol", "molecules"))
+}
+
 type Edits = List<(u8, Text, Bool)> where it.size <= 4
 
 test "nothing is written until she adopts, and then just the ticked rows as they stand" (
