@@ -725,6 +725,59 @@ test "an adoption that fails names the short form, until she changes it" {
   expect saved.has(Entry.new("mol", "molecules"))
 }
 
+type Row = Int where 0 <= it < 12
+type Rows = List<Row> where it.size <= 4
+
+// What she does after a failed adoption, and whether it changes a short form or a tick.
+table Sequel | keys: List<Text>        | is_change: Bool {
+  tick       | [" "]                   | true
+  tick_twice | [" ", " "]              | true
+  tick_all   | ["a"]                   | true
+  change     | ["e\x15qj\r"]           | true
+  move       | ["\x1b[B"]              | false
+  cancel     | ["e\x15qj", "\x1b"]     | false
+  refused    | ["e\x15door\r", "\x1b"] | false
+  passages   | ["p", "\x1b"]           | false
+  try_again  | ["\r"]                  | false
+}
+
+test "a failed adoption names the topmost ticked row that's at fault, until a row changes" (
+  first: Row,
+  taken: Rows,
+  unticked: Rows,
+  sequel: Sequel,
+) {
+  var trainee = Trainee.reviewing_sample()
+  _ = trainee.press("a")
+  for row in Set.of(unticked.filter(row => row != first)) {
+    _ = trainee.press("{home_key}{down.repeat(row)} ")
+  }
+
+  :review(review) = copy trainee.state.screen else panic("she's in the review")
+  shorts = Set.of(taken + [first]).map(row => review.choices[row].proposal.entry.short)
+  file = shorts.map(short => "{short.upper_ascii()} = something else\n").join("")
+  io.save("list", file)
+  at_fault = review.ticked().first_where(entry => shorts.has(entry.short))?.short
+    else panic("the first is ticked")
+  message = "Not saved: you already have the short form {at_fault}."
+
+  var screen = trainee.press("\r")
+  expect screen.contains(message) and screen.count("[x]") == review.ticked().size
+  for keys in sequel.keys { screen = trainee.press(keys) }
+  expect if sequel.is_change { not screen.contains("Not saved") } else { screen.contains(message) }
+  expect io.read_text("list") == file
+}
+
+test "a problem with the file itself stays through a tick or a change" {
+  var trainee = Trainee.new(lecture)
+  io.save("list", "shopping\n")
+  _ = trainee.sit_out()
+  expect trainee.press(" ").contains("can't be read")
+  expect trainee.press("e{clear_field}qj\r").contains("can't be read")
+  _ = trainee.press("\r")
+  expect trainee.press("a").contains("Not saved: your list has a mistake on line 1")
+}
+
 type Edits = List<(u8, Text, Bool)> where it.size <= 4
 
 test "nothing is written until she adopts, and then just the ticked rows as they stand" (
