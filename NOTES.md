@@ -80,6 +80,7 @@ None.
 - A short form's length is its characters once it's tidied, so spaces around it don't count, and an accent that joins its letter adds nothing. The phrase's spaces do count.
 - After a change, all of the rows are counted and put in order again, by the same rules as at first. None comes or goes, so a row may then save nothing.
 - Her changes last as long as her ticks do.
+- A change or a tick clears only the message that names a short form in her list. One about the file itself, such as a mistake in it or a full disk, stays.
 
 **The drill**
 - A card that's just been adopted shows its answer the first time. A wrong answer, or asking to see it, starts the card over. It's never shown while she's asked to recall it.

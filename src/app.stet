@@ -30,6 +30,9 @@ pub type Screen =
   | passages(Picking)
   | misses(selected: Size)
 
+// Why her list couldn't be changed or read again.
+pub type Problem = taken(short: Text) | other(message: Text)
+
 pub data App {
   title: Text,
   talk: Frozen<Talk>,
@@ -39,8 +42,7 @@ pub data App {
   screen: Screen = :home,
   // The review that she has stepped out of, and that Esc takes her back to.
   open_review: Review? = none,
-  // Why her list couldn't be changed or read again.
-  problem: Text = "",
+  problem: Problem? = none,
 }
 
 pub fn App.new(title: Str, take talk: Talk, speed: Speed, book: Book) -> App {
@@ -90,7 +92,7 @@ pub fn App.go_back(edit self) {
 
 pub fn App.go_home(edit self) {
   @screen = :home
-  @problem.clear()
+  @problem = none
 }
 
 pub fn Picking.select(edit self, index: Size) {

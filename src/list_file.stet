@@ -12,11 +12,15 @@ pub Damaged is Shown {
   fn text(self) -> LogLine { "line {@line_number}: {system.unquoted_line(@reason)}" }
 }
 
+// The file already has this short form.
+pub data Taken { short: Text }
+
 pub fn load(path: Path) -> Book {
   parse(io.read_text(path) catch io.Error { reason: :missing, .. } { "" })
 }
 
-// Adds all of the entries or none, and returns what the file then holds.
+// Adds all of the entries or none, and returns what the file then holds. If it has several of their
+// short forms, it fails with the first.
 pub fn add(path: Path, entries: [Entry]) -> Book { save(path, :add(entries)) }
 
 pub fn remove(path: Path, entry: Entry) -> Book { save(path, :remove(entry)) }
@@ -53,7 +57,10 @@ fn edited(text: Str, change: Change) -> Text {
   var listed = parse(text)
   match change {
     :add(entries) => {
-      for entry in entries { listed.add(entry) }
+      for entry in entries {
+        listed.add(entry) catch book.Refusal.taken { fail Taken { short: entry.short } }
+      }
+
       with_lines_for(entries, text)
     }
     :remove(entry) => without_line_for(entry, text)

@@ -29,7 +29,7 @@ test "her own comments and spacing survive a change" {
 
 test "a short form that another copy has saved isn't replaced or deleted" {
   io.save("list", "cm = centimetre\n")
-  expect add("list", [Entry.new("bc", "because"), cm()]) fails book.Refusal.taken
+  expect add("list", [Entry.new("bc", "because"), cm()]) fails Taken { short: "cm" }
   _ = remove("list", cm())
   expect io.read_text("list") == "cm = centimetre\n"
 }
@@ -81,7 +81,7 @@ test "the file agrees with a plain list, whatever is added and deleted" (steps: 
       :add(short, long) => {
         entry = Entry.new(short.name, long.text)
         if model.any(other => other.short == entry.short) {
-          expect add("list", [entry]) fails book.Refusal.taken
+          expect add("list", [entry]) fails Taken { short: named } and named == entry.short
         } else {
           model.push(entry)
           expect add("list", [entry]).entries() == model

@@ -61,7 +61,7 @@ pub fn show(edit state: App, list_path: Path) {
       }
 
       browsing.dialog = none
-      state.problem.clear()
+      state.problem = none
     }
   }
 
@@ -119,32 +119,42 @@ fn delete_dialog(edit state: App, entry: Entry, list_path: Path) -> Bool {
 // always been saved.
 pub fn try_change(
   edit state: App,
-  save: fn() -> book.Book fails Refusal | list_file.Damaged | io.Error,
+  save: fn() -> book.Book fails Refusal | list_file.Taken | list_file.Damaged | io.Error,
 ) -> Bool {
   state.book = save() catch e {
     state.problem = match e {
-      Refusal(refusal) => "Not saved: {refusal.message}."
-      list_file.Damaged(damage) => "Not saved: your list has a mistake on {damage}."
-      io.Error(reason) => "Not saved: {reason}."
+      list_file.Taken(taken) => :taken(taken.short)
+      Refusal(refusal) => :other("Not saved: {refusal.message}.")
+      list_file.Damaged(damage) => :other("Not saved: your list has a mistake on {damage}.")
+      io.Error(reason) => :other("Not saved: {reason}.")
     }
 
     return false
   }
 
-  state.problem.clear()
+  state.problem = none
   true
 }
 
 // She may have edited the file, or saved to it from another copy of the program. If it can't be
 // read, she goes on with the list that she had.
 pub fn reload(edit state: App, list_path: Path) {
-  state.problem.clear()
+  state.problem = none
   state.book = list_file.load(list_path) catch e {
-    state.problem = "This is your list as it was, since its file can't be read: {e}."
+    state.problem = :other("This is your list as it was, since its file can't be read: {e}.")
     return
   }
 }
 
 pub fn show_problem(state: App) {
-  if not state.problem.is_empty() { ui.text(state.problem, style: look.bad) }
+  problem = state.problem else return
+  message = match problem {
+    // The review saves many at once, so it has to say which.
+    :taken(short) if state.screen is :review(_) =>
+      "Not saved: you already have the short form {short}."
+    :taken(_) => "Not saved: {Refusal.taken.message}."
+    :other(text) => text
+  }
+
+  ui.text(message, style: look.bad)
 }

@@ -23,7 +23,8 @@ pub fn show(edit state: App, list_path: Path) {
   claim never uses files except [adopt_at_enter]
 
   :review(review) = edit state.screen else return
-  if state.problem.is_empty() {
+  was_ticked = review.ticked()
+  if state.problem is none {
     ui.panel("How you did", padding: (1, 0), () => results(review, state.talk.chars.size))
   } else {
     // Twelve proposals fill 24 rows, so the border gives its two to the problem.
@@ -63,6 +64,9 @@ pub fn show(edit state: App, list_path: Path) {
   })
 
   if review.draft.take() is some(draft) { review.draft = short_form_dialog(edit review, draft) }
+
+  // A row that's changed is ticked, so this covers a change of short form too.
+  if state.problem is some(:taken(_)) and review.ticked() != was_ticked { state.problem = none }
 
   has_misses = not review.missed.is_empty()
   list_view.show_problem(state)

@@ -103,7 +103,8 @@ test "an abbreviation that she adds is saved, and expands in the next run" {
 test "an entry that's refused stays in the form, with the reason" {
   var trainee = Trainee.new("Quite so.", [("qs", "quite so")])
   refused = trainee.press("aaQS\rquestions\r")
-  expect refused.contains("already have") and refused.contains("questions")
+  expect refused.contains("Not saved: you already have that short form.")
+    and refused.contains("questions")
   expect not trainee.press(escape).contains("already have")
   expect io.read_text("list") == "qs = quite so\n"
 }
@@ -702,7 +703,7 @@ test "a short form of hers that the file has gained meanwhile isn't adopted over
   _ = trainee.open_box("atp")
   _ = trainee.enter_short("tpr")
   io.save("list", "tpr = temperature\n")
-  expect trainee.press("\r").contains("Not saved: you already have that short form.")
+  expect trainee.press("\r").contains("Not saved: you already have the short form tpr.")
   _ = trainee.press("e")
   _ = trainee.enter_short("trp")
   expect trainee.press("\r").contains("Type trp")
