@@ -65,7 +65,8 @@ None.
 - There are at most twelve, and none is for a phrase that her list or another row has. Each has one to six words with no punctuation between them. With the short form that's proposed, it helps in at least two places and saves at least two keys over typing it in full.
 - None has a word that begins or ends with an apostrophe, of any kind. Such a phrase doesn't count as left out under rule 6.
 - None has a digit as its first letter or digit, and such a phrase doesn't count as left out either. A digit is a decimal one, of any script. Numerals that are letters, such as 二千, aren't digits.
-- A proposal loses a capital that only starts a sentence. For that, a full stop doesn't end a sentence when it directly follows the whole word Dr, Mr, Mrs, Ms, Prof or St, written just so, or a word that's one capital letter. A new paragraph always starts one. Bursts don't go by this rule.
+- README.md gives the rule for a proposal's capitals, and its limits: a name can lose its capital, and an ordinary phrase can keep one. Of places with equally few capitals, the earliest gives the spelling. Only the first letter is ever made small, and not in a contraction such as "I'm", nor if it's Turkish İ.
+- For that rule, a word starts a sentence if it's the talk's first, or there's a new paragraph or one of `. ? ! :` anywhere between it and the letter or digit before. `…` and quote marks don't count. Nor does a full stop that directly follows the whole word Dr, Mr, Mrs, Ms, Prof or St, written just so, or a word that's one capital letter. Bursts don't go by this rule.
 - The time that one saves is its keys saved in the whole talk, however little of it she heard, times her time per key in those words. That's measured on the words that she caught, typed in full and ended herself, and is 200 ms if there are none.
 - Each row is the one that saves the most time, with the short form that it really gets and any Backspaces that it spares her. Ties go to more keys, then to fewer words, and then to the order in which the phrases were found. README.md says how overlaps are weighed.
 - Times are compared before they're rounded. So of two rows that both show "5.2 s", the one with fewer keys can come first.

@@ -30,6 +30,24 @@ test "a capital that only starts a sentence is dropped" {
   expect repeats("İzmir. İzmir") == ["İzmir 2"]
 }
 
+test "a name loses its capital, and a phrase keeps one, where README.md says that they do" {
+  for (transcript, phrase) in [
+    (
+      "Today Dr. Okonkwo speaks. We thank Prof. Okonkwo. Write to okonkwo@example.org.",
+      "okonkwo 3",
+    ),
+    ("Ask Dr. Carpenter. We thank Dr. Carpenter. Her father was a carpenter.", "carpenter 3"),
+    ("One man saw it: Darwin. Only one name mattered: Darwin.", "darwin 2"),
+    (
+      "She said, \"The end…\" The next slide shows why. The next slide is blank.",
+      "The next slide 2",
+    ),
+    ("Wait… Therefore it grows. Therefore we stop.", "Therefore 2"),
+  ] {
+    expect repeats(transcript).has(phrase)
+  }
+}
+
 table Before | text: Str  | is_shortened: Bool {
   doctor     | "Dr"       | true
   mister     | "Mr"       | true
