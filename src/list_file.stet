@@ -97,6 +97,8 @@ fn without_line_for(entry: Entry, text: Str) -> Text {
   prove every line in lines { not line.has('\n') }
   prove every line in lines { entry_on(line) == parse_line(line) }
   prove every line in lines { kept.has(line) == (entry_on(line) != entry) }
+
+  // For the reader: the new text splits into just the lines that were kept.
   proof split_again(kept)
   prove if kept.size > 0 { rest.parts('\n') == kept } else { rest.parts('\n') == [[]] }
   prove lines == text.parts('\n')

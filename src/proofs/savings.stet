@@ -107,6 +107,7 @@ proof fn order_is_ignored(talk: Talk, a: Book, b: Book) {
   require every short, long in b.long_forms { a.long_forms.get(short) == long }
   claim if keys_saved(talk, a) returns by_a and keys_saved(talk, b) returns by_b { by_a == by_b }
 
+  // For the reader: the two lists have the same clashes, and so the same possible uses.
   prove every word in talk.words { is_clash(word, talk, a) == is_clash(word, talk, b) }
   prove every use: Use {
     clashes_in(use.start, use.end, talk, a) == clashes_in(use.start, use.end, talk, b)
