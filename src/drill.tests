@@ -1,4 +1,4 @@
-import ./helpers { book_of }
+import ./helpers { book_of, keystroke }
 
 fn my_book() -> Book {
   book_of([
@@ -10,9 +10,7 @@ fn my_book() -> Book {
 }
 
 fn Drill.type_keys(edit self, keys: Str, now: Duration = 0s) {
-  for char in keys.chars {
-    @press(if char == '<' { :backspace } else { :char(char) }, my_book(), now)
-  }
+  for key in keys.chars { @press(keystroke(key), my_book(), now) }
 }
 
 fn drill_of(short: Str, are_new: Bool) -> Drill {

@@ -1,17 +1,9 @@
-import ./helpers { book_of }
+import ./helpers { book_of, type_into }
 
-// In `keys`, < is Backspace and ^ deletes a word.
 fn edited(keys: Str) -> Editor {
   book = book_of([("cm", "cell membrane"), ("é", "énergie"), ("rec", "cm"), ("p", "pre-")])
   var editor = Editor.new()
-  for key in keys.chars {
-    match key {
-      '<' => _ = editor.backspace()
-      '^' => editor.delete_word()
-      else => editor.press(key, book)
-    }
-  }
-
+  type_into(edit editor, keys.char_list(), book)
   editor
 }
 

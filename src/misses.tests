@@ -1,20 +1,9 @@
-import ./helpers { book_of }
-
-// In `keys`, < is Backspace and ^ deletes a word.
-fn Editor.type_keys(edit self, keys: [Char], book: Book) {
-  for key in keys {
-    match key {
-      '<' => _ = @backspace()
-      '^' => @delete_word()
-      else => @press(key, book)
-    }
-  }
-}
+import ./helpers { book_of, type_into }
 
 // The captions of a run, which ends her last word for her.
 fn captioned(keys: [Char], book: Book) -> Editor {
   var editor = Editor.new()
-  editor.type_keys(keys + [' '], book)
+  type_into(edit editor, keys + [' '], book)
   editor
 }
 
@@ -131,7 +120,7 @@ fn expect_fewer_keys(steps: [Step]) {
   keys = keys_of(steps) + [' ']
   var captions = Editor.new(), history = List.filled(1, List<Char>())
   for key in keys {
-    captions.type_keys([key], book)
+    type_into(edit captions, [key], book)
     history.push(captions.chars)
   }
 
@@ -147,7 +136,7 @@ fn expect_fewer_keys(steps: [Step]) {
 
   better.extend(keys[resume_at..])
   var retyped = Editor.new()
-  retyped.type_keys(better, book)
+  type_into(edit retyped, better, book)
   expect words.fold(retyped.chars) == words.fold(captions.chars)
   expect better.size <= keys.size - tally(captions, book, book).sum(row => row.keys)
 }

@@ -1,12 +1,10 @@
-import ./helpers { talk_of }
+import ./helpers { sample, talk_of }
 
 fn sizes(transcript: Str) -> List<Size> { cut(talk_of(transcript)).map(passage => passage.size()) }
 
-const sample: [u8] = embed "../talks/cells.txt"
-
 test "a passage ends with its paragraph, however short" {
   expect sizes("One.\n\nTwo\nthree\n\n* * *\n\nFour\n\n") == [1, 2, 1]
-  expect sizes(sample.utf8_lossy()) == [47, 51, 47, 46, 51, 48]
+  expect sizes(sample) == [47, 51, 47, 46, 51, 48]
 }
 
 test "a long paragraph is cut at a sentence from 40 words, and at any burst from 80" {

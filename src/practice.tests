@@ -1,4 +1,4 @@
-import ./helpers { book_of, talk_of }
+import ./helpers { book_of, keystroke, sample, talk_of }
 
 fn my_book() -> Book { book_of([("cm", "cell membrane"), ("a", "and")]) }
 
@@ -11,17 +11,8 @@ fn started(transcript: Str) -> Practice {
   practice
 }
 
-// In `keys`, < is Backspace and ^ deletes a word.
 fn Practice.type_keys(edit self, keys: Str, book: Book = my_book()) {
-  for char in keys.chars {
-    key: Keystroke = match char {
-      '<' => :backspace
-      '^' => :delete_word
-      else => :char(char)
-    }
-
-    @press(key, book)
-  }
+  for key in keys.chars { @press(keystroke(key), book) }
 }
 
 fn Practice.fates(self) -> List<Fate> { List.filled_by(@gauges().spoken(), cue => @fate(cue)) }
@@ -250,10 +241,8 @@ test "someone who copies a transcript key for key gets the talk's text, and drop
   expect practice.editor.chars == talk.chars and practice.gauges().caught == talk.words.size
 }
 
-const sample: [u8] = embed "../talks/cells.txt"
-
 test "someone who types each word of the sample as it's said drops none, and has no delay" {
-  talk = talk_of(sample.utf8_lossy())
+  talk = talk_of(sample)
   var practice = practice_of(talk, each(60, 250))
   for index in 0..talk.words.size {
     practice.advance(practice.cues.value[index].at - practice.clock)

@@ -1,5 +1,5 @@
 import unicode
-import ./helpers { book_of, talk_of }
+import ./helpers { book_of, book_skipping_taken, talk_of }
 
 fn advice_for(transcript: Str, pairs: [(Str, Str)] = [], pace: Pace = Pace.new()) -> List<Text> {
   advise(talk_of(transcript), book_of(pairs), pace).proposals.map(proposal => {
@@ -186,17 +186,17 @@ table Short {
   mc
 }
 
+fn book_from(pairs: [(Short, Piece)]) -> Book {
+  book_skipping_taken(pairs.map(((short, piece)) => Entry.new(short.name, piece.text)))
+}
+
 test "no proposal clashes, and each claims what it adds to those before it" (
   pieces: Transcript,
   hers: List<(Short, Piece)>,
 ) {
   transcript = pieces.map(piece => piece.text).join("")
   talk = talk_of(transcript)
-  var book = Book.new()
-  for (short, piece) in hers {
-    if not book.has(short.name) { book.add(Entry.new(short.name, piece.text)) }
-  }
-
+  var book = book_from(hers)
   spoken = transcript.lower_ascii().split_in(ascii_set(" ,-'")).list()
   for proposal in advise(talk, book, Pace.new()).proposals {
     expect not spoken.has(proposal.entry.short)
@@ -334,12 +334,7 @@ fn Sitting.talk(self) -> Talk {
 }
 
 fn Sitting.book(self) -> Book {
-  var book = Book.new()
-  for (short, term) in @hers {
-    if not book.has(short.name) { book.add(Entry.new(short.name, term?.text else "unsaid")) }
-  }
-
-  book
+  book_skipping_taken(@hers.map(((short, term)) => Entry.new(short.name, term?.text else "unsaid")))
 }
 
 fn Sitting.pace(self) -> Pace {
@@ -494,18 +489,22 @@ table Scrap   | text: Str {
 
 type Scraps = List<Scrap> where it.size <= 12
 
+fn joined(scraps: [Scrap]) -> Text { scraps.map(scrap => scrap.text).join("") }
+
 test "an estimate is never more than the real saving, however the words are spelled" (
   said: Scraps,
   between: Scraps,
   hers: List<(Taken, Scraps)>,
 ) {
-  phrase = said.map(scrap => scrap.text).join("") + "ology"
-  var book = Book.new(), transcript = "{phrase}. {between.map(scrap => scrap.text).join("")}"
-  for (short, scraps) in hers {
-    long = scraps.map(scrap => scrap.text).join("") + phrase
-    if book.has(short.name) { continue }
-    book.add(Entry.new(short.name, long))
-    transcript.add(" {long}.")
+  phrase = joined(said) + "ology"
+  book = book_skipping_taken(
+    hers.map(((short, scraps)) => Entry.new(short.name, joined(scraps) + phrase))
+  )
+
+  // The talk has each of her phrases as it was drawn, before her list tidied it.
+  var transcript = "{phrase}. {joined(between)}"
+  for _, drawn in hers.group_by(((short, _)) => short) {
+    transcript.add(" {joined(drawn[0].1)}{phrase}.")
   }
 
   expect_safe_estimates(talk_of("{transcript} {phrase}. {phrase}."), book)
@@ -515,12 +514,7 @@ test "an estimate is never more than the real saving, however the phrases overla
   pieces: Transcript,
   hers: List<(Short, Piece)>,
 ) {
-  var book = Book.new()
-  for (short, piece) in hers {
-    if not book.has(short.name) { book.add(Entry.new(short.name, piece.text)) }
-  }
-
-  expect_safe_estimates(talk_of(pieces.map(piece => piece.text).join("")), book)
+  expect_safe_estimates(talk_of(pieces.map(piece => piece.text).join("")), book_from(hers))
 }
 
 // The talk's rows, once the one that has the short form `was` has `short` in its place.

@@ -1,4 +1,4 @@
-import ./helpers { book_of, talk_of }
+import ./helpers { book_of, sample, talk_of }
 
 // The review of a run in which she typed nothing.
 fn review_of(transcript: Str, pairs: [(Str, Str)] = []) -> Review {
@@ -65,11 +65,9 @@ test "a row that's left with nothing to save stays" {
   expect review.summary() == "cl 26, +thecel 0"
 }
 
-const sample: [u8] = embed "../talks/cells.txt"
-
 test "a row can be made to save less than a phrase that's left out" {
   // "Comes from" is left out, and would save 16 keys.
-  var review = review_of(sample.utf8_lossy())
+  var review = review_of(sample)
   review.select("mlc")
   review.change_short("molecu")
   review.select("iow")
@@ -91,7 +89,7 @@ test "a short form that's too long is refused for any other reason first" {
 }
 
 test "whatever a row overlaps, it takes a new short form just if that has fewer characters" {
-  var review = review_of(sample.utf8_lossy(), [("uc", "up the concentration")])
+  var review = review_of(sample, [("uc", "up the concentration")])
   review.selected = each(0..12)
   size = review.choices[review.selected].proposal.entry.long.char_count()
 
@@ -129,7 +127,7 @@ fn Review.by_phrase(self) -> Map<Text, (Text, Bool)> {
 test "through any changes, only the selected row is touched and every figure is true" (
   steps: Steps,
 ) {
-  var review = review_of(sample.utf8_lossy(), [("bc", "because"), ("so", "sodium")])
+  var review = review_of(sample, [("bc", "because"), ("so", "sodium")])
   var expected = review.by_phrase()
   for step in steps {
     (:tick(row) | :change(row, _)) = step

@@ -1,7 +1,7 @@
 import unicode
 import ./book { Entry }
 import ./editor { Editor }
-import ./helpers { book_of, talk_of }
+import ./helpers { book_of, book_skipping_taken, talk_of }
 
 fn saved(transcript: Str, pairs: [(Str, Str)]) -> Int {
   keys_saved(talk_of(transcript), book_of(pairs))
@@ -127,13 +127,9 @@ type Phrase = List<Piece> where 1 <= it.size <= 3
 fn joined(pieces: [Piece]) -> Text { pieces.map(piece => piece.text).join("") }
 
 fn book_from(pairs: [(Short, Phrase)], ending: Str) -> Book {
-  var book = Book.new()
-  for (short, phrase) in pairs {
-    entry = Entry.new(short.name, joined(phrase) + ending)
-    if not book.has(entry.short) { book.add(entry) }
-  }
-
-  book
+  book_skipping_taken(
+    pairs.map(((short, phrase)) => Entry.new(short.name, joined(phrase) + ending))
+  )
 }
 
 type LongPhrase = List<Piece> where 1 <= it.size <= 6

@@ -1,7 +1,7 @@
 import io
 import system { FakeDisk }
 import ./book { Entry }
-import ./helpers { talk_of }
+import ./helpers { sample, talk_of }
 import ./list_file
 import ./savings
 
@@ -447,11 +447,9 @@ test "an abbreviation that comes or goes during the run isn't missed" {
   expect trainee.press("\t").contains("2 misses cost you 22 keys.")
 }
 
-const sample: [u8] = embed "../talks/cells.txt"
-
 test "the review fits with twelve proposals, a long run's figures and a problem with her list" {
   numbers = List.filled_by(10_000, number => "{number}").join(" ")
-  var trainee = Trainee.new(sample.utf8_lossy() + numbers, [("bc", "because")])
+  var trainee = Trainee.new(sample + numbers, [("bc", "because")])
   _ = trainee.press("\r")
   _ = trainee.wait(8s)
   _ = trainee.press("good {"because ".repeat(20)}")
@@ -505,7 +503,7 @@ test "m does nothing if she had no misses" {
 }
 
 test "her ticks and her list are kept through the misses, their drill and the passages" {
-  var trainee = Trainee.new(sample.utf8_lossy(), [("bc", "because")])
+  var trainee = Trainee.new(sample, [("bc", "because")])
   _ = trainee.caption("\r", "because ")
   review = trainee.press(" ")
   expect review.contains("[x] cg") and review.count("[x]") == 1
@@ -525,7 +523,7 @@ const clear_field = "\x15"
 
 // In the review of the sample talk, with nothing typed in the run.
 fn Trainee.reviewing_sample() -> Trainee {
-  var trainee = Trainee.new(sample.utf8_lossy())
+  var trainee = Trainee.new(sample)
   _ = trainee.sit_out()
   trainee
 }
@@ -652,7 +650,7 @@ test "the box refuses a short form that's as long as its phrase, if nothing else
 }
 
 test "while the box is open, the review's keys don't work" {
-  var trainee = Trainee.new(sample.utf8_lossy(), [("bc", "because")])
+  var trainee = Trainee.new(sample, [("bc", "because")])
   _ = trainee.caption("\r", "because ")
   review = trainee.press(" ")
   typed = trainee.press("e ampe{down}\t{page_down}{end_key}\r")
@@ -676,7 +674,7 @@ test "a row that moves stays selected, and a long short form is shown whole" {
 }
 
 test "a change fits 80 by 24, and lasts as long as her ticks do" {
-  var trainee = Trainee.new(sample.utf8_lossy(), [("bc", "because")])
+  var trainee = Trainee.new(sample, [("bc", "because")])
   _ = trainee.caption("\r", "because ")
   _ = trainee.open_box("tm")
   screen = trainee.enter_short("mt")
