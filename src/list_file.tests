@@ -209,12 +209,15 @@ test "copies that add and delete at the same time lose only what's deleted" {
   expect load("list").long_forms.keys().sorted() == ["a", "cm"]
 }
 
-test "a power cut during a deletion leaves the old list or the new one" {
-  deleted = Entry.new("bc", "because")
-  _ = add("list", [deleted, cm()])
+test "a power cut leaves the old list or the new one, whether she adds or deletes" {
+  bc = Entry.new("bc", "because")
+  is_adding = each(true, false)
+  before: List<Entry> = if is_adding { [cm()] } else { [bc, cm()] }
+  after: List<Entry> = if is_adding { [cm(), bc] } else { [cm()] }
+  _ = add("list", before)
   Disk.power_loss_after = each(0..12)
   was_saved = {
-    _ = remove("list", deleted)
+    _ = if is_adding { add("list", [bc]) } else { remove("list", bc) }
     true
   } catch io.Error(_) {
     false
@@ -222,21 +225,5 @@ test "a power cut during a deletion leaves the old list or the new one" {
 
   Disk.restart(each(0..10))
   entries = load("list").entries()
-  expect entries == [cm()] or (entries == [deleted, cm()] and not was_saved)
-}
-
-test "a power cut leaves the old list or the new one" {
-  _ = add("list", [cm()])
-  Disk.power_loss_after = each(0..12)
-  added = Entry.new("bc", "because")
-  was_saved = {
-    _ = add("list", [added])
-    true
-  } catch io.Error(_) {
-    false
-  }
-
-  Disk.restart(each(0..10))
-  entries = load("list").entries()
-  expect entries == [cm(), added] or (entries == [cm()] and not was_saved)
+  expect entries == after or (entries == before and not was_saved)
 }

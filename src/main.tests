@@ -79,27 +79,20 @@ test "it says why it can't start" with scenarios {
   })
 }
 
-test "a list with carriage returns alone for line ends is refused, and left as it was"
+test "a list with any break but LF or CRLF between its lines is refused, and left as it was"
     with scenarios {
+  var texts: List<Text> = ["cm = cell membrane\rbc = because\r", "# Biology\rcm = cell membrane\r"]
+  for line_break in "\u{2028}\u{2029}\u{85}\u{c}\u{b}".chars {
+    for first in ["cm = cell membrane", "# Biology"] {
+      texts.push("{first}{line_break}bc = because\n")
+    }
+  }
+
   with_machine(() => {
-    for text in ["cm = cell membrane\rbc = because\r", "# Biology\rcm = cell membrane\r"] {
+    for text in texts {
       write_file("mine.txt", text)
       expect_refusal("talk.txt --list mine.txt", 1, "line 1: the line ends")
       expect read_file("mine.txt") == text
-    }
-  })
-}
-
-test "a list with another kind of break between its lines is refused, and left as it was"
-    with scenarios {
-  with_machine(() => {
-    for line_break in "\u{2028}\u{2029}\u{85}\u{c}\u{b}".chars {
-      for first in ["cm = cell membrane", "# Biology"] {
-        text = "{first}{line_break}bc = because\n"
-        write_file("mine.txt", text)
-        expect_refusal("talk.txt --list mine.txt", 1, "line 1: the line ends")
-        expect read_file("mine.txt") == text
-      }
     }
   })
 }

@@ -1,6 +1,5 @@
 #!/usr/bin/env python3
 """On a talk of 100,000 words, a list of phrases mustn't be much slower than one of single words."""
-import time
 from collections import Counter
 
 from lectures import write_list, write_talk
@@ -19,23 +18,17 @@ write_list("words.txt", vocabulary[:2000])
 write_list("pairs.txt", [" ".join(pair) for pair, _ in Counter(zip(spoken, spoken[1:])).most_common(2000)])
 
 
-def timed(program, keys, expected):
-    start = time.monotonic()
-    program.press(keys, expected)
-    return time.monotonic() - start
-
-
 def review(list_file, opened=(), changed=()):
     """Returns how long the review and a change take, and checks what each then shows."""
     program = Program("talk.txt", "--list", list_file)
     program.press("", "100,000 words")
     program.press("\r", "Hands on the keys")
     program.press("\x1b", "Paused")
-    opening = timed(program, "\t", "How you did")
+    opening = program.timed("\t", "How you did")
     for text in opened:
         program.press("", text)
     program.press("e", "Change the short form")
-    change = timed(program, "\x15qj\r", "[x] qj")
+    change = program.timed("\x15qj\r", "[x] qj")
     for text in changed:
         program.press("", text)
     program.press("\x1b", "Ready when you are")

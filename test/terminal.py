@@ -39,6 +39,14 @@ class Program:
             else:
                 os.write(self.keyboard, b"\x0c")  # Ctrl-L
 
+    def timed(self, keys, expected):
+        """Does the same, and prints and returns the seconds that it took."""
+        start = time.monotonic()
+        self.press(keys, expected)
+        seconds = time.monotonic() - start
+        print(f"{expected}: {seconds:.2f} s")
+        return seconds
+
     def quit(self):
         os.write(self.keyboard, b"q")
         try:
