@@ -26,6 +26,13 @@ test "her own abbreviations can be drilled, even ones that aren't in the talk" {
   expect trainee.press("\t").contains("Type bc")
 }
 
+test "one that she has just added can be drilled alone, and two peeks at it are one miss" {
+  var trainee = Trainee.new("Quite so.", [("qs", "quite so")])
+  card = trainee.press("aabc\rbecause\r\r")
+  expect card.contains("Learned 0 of 1") and card.contains("because")
+  expect trainee.press("\t\txx\x17bc bc bc ").contains("All learned, with 1 miss.")
+}
+
 test "the answer isn't on the screen when the same card is asked again" {
   var trainee = Trainee.new("Quite so.", [("qs", "quite so")])
   again = trainee.press("a\rqs ")

@@ -24,6 +24,16 @@ test "an abbreviation expands on the spot, and the gauges follow" {
   expect trainee.press("\x17").contains("│ _")
 }
 
+test "Ctrl-H is Backspace, Alt-Backspace deletes a word, and a paste is ignored" {
+  var trainee = Trainee.new("Quite so.", [("cm", "cell membrane")])
+  expect trainee.press("\rcm \x08").contains("│ cm _")
+  expect trainee.press("one two\x1b\x7f").contains("│ cm one _")
+  trainee.session.send_event(:paste("cm "))
+  expect trainee.press("").contains("│ cm one _")
+  _ = trainee.press(escape)
+  expect trainee.press("\t").contains("Keys pressed 12 ")
+}
+
 test "a dash that's typed as two hyphens catches the words on both sides, and is two keys" {
   var trainee = Trainee.new("the cell membrane--the border", [("cm", "cell membrane")])
   _ = trainee.press("\r")

@@ -7,11 +7,11 @@ import server/scenarios {
 
 const transcript = "The cell membrane leaks. The cell membrane heals."
 
-fn with_machine(scene: fn()) {
+fn with_machine(scene: fn(), settings: [Str] = ["HOME=home"]) {
   scenarios.run(
     main,
     autostart: false,
-    settings: ["HOME=home"],
+    settings: settings,
     files: [("talk.txt", transcript)],
     scene,
   )
@@ -46,6 +46,14 @@ test "the talk runs by the clock, at the speed that was asked for" with scenario
   })
 }
 
+test "Left slows the speaker by ten words a minute, unless that would stop her" with scenarios {
+  with_machine(() => {
+    process = launch("talk.txt --wpm 15")
+    press(process, "\x1b[D", " 5 words a minute")
+    press(process, "\x1b[D\x1b[C", " 15 words a minute")
+  })
+}
+
 test "her saved abbreviations expand" with scenarios {
   with_machine(() => {
     write_file("mine.txt", "tcm = the cell membrane\n")
@@ -77,6 +85,18 @@ test "it says why it can't start" with scenarios {
     expect_refusal("talk.txt --wpm 0", 2, "--wpm")
     expect_refusal("talk.txt", 1, "can't use the terminal")
   })
+}
+
+test "her list is kept under XDG_DATA_HOME, if that's set" with scenarios {
+  with_machine(settings: ["HOME=/home", "XDG_DATA_HOME=/data"], scene: () => {
+    press(launch("talk.txt"), "aabc\rbecause\r", "x delete")
+    expect read_file("/data/keepup/abbreviations.txt") == "bc = because\n"
+    expect read_file("/home/.local/share/keepup/abbreviations.txt") is none
+  })
+}
+
+test "with no home folder, she's told to name a list" with scenarios {
+  with_machine(settings: [], scene: () => expect_refusal("talk.txt", 1, "give --list"))
 }
 
 test "a list with any break but LF or CRLF between its lines is refused, and left as it was"

@@ -99,6 +99,14 @@ test "the longest passage can be read whole, however long its words are" {
   expect text.replace(" ", "").replace(",", "") == spoken.map(word => "×{word}").join("")
 }
 
+test "Left turns back through a passage's pages, and she returns to it at the first" {
+  var trainee = Trainee.new("{"w".repeat(30)} ".repeat(60) + "\n\nEnd.")
+  expect trainee.press("p").contains("Passage 1, page 1 of 3")
+  expect trainee.press(left).contains("Passage 1, page 3 of 3")
+  expect trainee.press(left).contains("Passage 1, page 2 of 3")
+  expect trainee.press("{down}{up}").contains("Passage 1, page 1 of 3")
+}
+
 test "after one passage, the proposals are still for the whole talk" {
   var trainee = Trainee.new("The cell membrane leaks. A cell membrane holds.\n\nIt is one cm wide.")
   screen = trainee.caption(each("p\r", "p{down}\r"), "")

@@ -32,6 +32,20 @@ test "a changed row is ticked, and takes the selection with it when it moves" {
   expect review.selected == 1 and review.saved_by_ticked == 26
 }
 
+test "rows that come to save the same go back to the order in which they were found" {
+  var review = review_of("Glycolysis, organism, molecule. ".repeat(2))
+  expect review.summary() == "gly 14, org 10, mlc 10"
+  for (was, short, rows) in [
+    ("org", "orgm", "gly 14, mlc 10, +orgm 8"),
+    ("orgm", "ogm", "gly 14, +ogm 10, mlc 10"),
+    ("gly", "glyco", "+glyco 10, +ogm 10, mlc 10"),
+  ] {
+    review.select(was)
+    review.change_short(short)
+    expect review.summary() == rows
+  }
+}
+
 test "a row can't have a short form that's hers, another row's or a word of the talk" {
   var review = review_of(three_terms, [("bc", "because")])
   before = copy review

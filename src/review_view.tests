@@ -55,6 +55,11 @@ test "the review reports the run, even one that's cut short" {
   expect trainee.press(" a\r{escape}").contains("Ready when you are")
 }
 
+test "a list that only costs her Backspaces is said to add keys" {
+  var trainee = Trainee.new("So it is so.", [("so", "someone")])
+  expect trainee.sit_out().contains("Your list adds 2 keys to the 13 in the whole talk.")
+}
+
 test "the review fits with twelve proposals, a long run's figures and a problem with her list" {
   numbers = List.filled_by(10_000, number => "{number}").join(" ")
   var trainee = Trainee.new(sample + numbers, [("bc", "because")])
@@ -389,6 +394,32 @@ test "a failed adoption names the topmost ticked row that's at fault, until a ro
   for keys in sequel.keys { screen = trainee.press(keys) }
   expect if sequel.is_change { not screen.contains("Not saved") } else { screen.contains(message) }
   expect io.read_text("list") == file
+}
+
+test "a failed adoption's message is the review's alone, and waits there for her" {
+  var trainee = Trainee.new(sample, [("bc", "because")])
+  _ = trainee.caption("\r", "because ")
+  _ = trainee.press("a")
+  io.save("list", "bc = because\nmlc = my local college\n")
+  refused = trainee.press("\r")
+  expect refused.contains("the short form mlc.") and refused.count("[x]") == 12
+  for (key, title) in [("m", "Short forms that you missed"), ("d", "Drill")] {
+    screen = trainee.press(key)
+    expect screen.contains(title) and not screen.contains("Not saved")
+  }
+
+  expect trainee.press(escape) == refused
+  _ = trainee.press(escape)
+  listed = trainee.press("a")
+  expect listed.contains("my local college") and not listed.contains("Not saved")
+}
+
+test "the message stays if the box gives a ticked row the short form that it has" {
+  var trainee = Trainee.new(lecture)
+  _ = trainee.sit_out()
+  io.save("list", "cm = centimetre\n")
+  refused = trainee.press(" \r")
+  expect refused.contains("the short form cm.") and trainee.press("e\r") == refused
 }
 
 test "a problem with the file itself stays through a tick or a change" {

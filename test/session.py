@@ -23,3 +23,13 @@ program.press("aabc\rbecause\r", "x delete")
 program.press("\x1b", "1 abbreviation")
 program.quit()
 assert Path("mine.txt").read_text() == "bc = because\n"
+
+# They have to let it save under XDG_DATA_HOME too, and then it makes nothing in her home folder.
+Path("home").mkdir()
+program = Program("talk.txt", HOME=str(Path("home").resolve()), XDG_DATA_HOME=str(Path("data").resolve()))
+program.press("", "0 abbreviations")
+program.press("aabc\rbecause\r", "x delete")
+program.press("\x1b", "1 abbreviation")
+program.quit()
+assert Path("data/keepup/abbreviations.txt").read_text() == "bc = because\n"
+assert not Path("home/.local").exists()

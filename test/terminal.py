@@ -13,14 +13,14 @@ ESCAPE_SEQUENCE = re.compile(rb"\x1b\[[0-9;?<>=]*[ -/]*[@-~]")
 
 
 class Program:
-    def __init__(self, *arguments):
+    def __init__(self, *arguments, **settings):
         self.keyboard, terminal = pty.openpty()
         fcntl.ioctl(terminal, termios.TIOCSWINSZ, struct.pack("4H", 24, 80, 0, 0))
         self.process = subprocess.Popen(
             [os.environ["PROGRAM"], *arguments],
             stdin=terminal,
             stdout=terminal,
-            env={"HOME": os.getcwd(), "TERM": "xterm-256color"},
+            env={"HOME": os.getcwd(), "TERM": "xterm-256color", **settings},
         )
         os.close(terminal)
 
