@@ -2,7 +2,7 @@ import unicode
 import ./helpers { book_of, book_skipping_taken, talk_of }
 
 fn advice_for(transcript: Str, pairs: [(Str, Str)] = [], pace: Pace = Pace.new()) -> List<Text> {
-  advise(talk_of(transcript), book_of(pairs), pace).proposals.map(proposal => {
+  advise(talk_of(transcript), book_of(pairs), pace).map(proposal => {
     "{proposal.entry.short} = {proposal.entry.long}, {proposal.keys_saved}"
   })
 }
@@ -48,7 +48,7 @@ test "a talk with no repeats gets no proposals, and one with many gets twelve" {
 
 // The whole review of a talk that she hasn't typed, with an empty list.
 fn rows_for(transcript: Str) -> List<Text> {
-  advise(talk_of(transcript), Book.new(), Pace.new()).proposals.map(row => {
+  advise(talk_of(transcript), Book.new(), Pace.new()).map(row => {
     "{row.entry.short} = {row.entry.long}, {row.times_said}×, {row.keys_saved}"
   })
 }
@@ -115,7 +115,7 @@ test "the phrases on offer are all those with no apostrophe at the edge of a wor
   text = sentence.map(said => said.text).join(" ").replace("'", apostrophe)
   talk = talk_of("So, {text}, {text}.")
   expect Set.of(phrases.repeated(talk).map(phrase => phrase.text.replace(apostrophe, "'"))) == clean
-  for row in advise(talk, Book.new(), Pace.new()).proposals {
+  for row in advise(talk, Book.new(), Pace.new()) {
     expect clean.has(row.entry.long.replace(apostrophe, "'"))
   }
 }
@@ -155,7 +155,7 @@ test "the phrases on offer are all those whose first letter or digit isn't a dig
   text = tokens.map(token => token.text).join(" ")
   talk = talk_of("So, {text}, {text}.")
   expect Set.of(phrases.repeated(talk).map(phrase => phrase.text)) == wanted
-  for row in advise(talk, Book.new(), Pace.new()).proposals { expect wanted.has(row.entry.long) }
+  for row in advise(talk, Book.new(), Pace.new()) { expect wanted.has(row.entry.long) }
 }
 
 test "no script's digits begin a proposal" {
@@ -198,7 +198,7 @@ test "no proposal clashes, and each claims what it adds to those before it" (
   talk = talk_of(transcript)
   var book = book_from(hers)
   spoken = transcript.lower_ascii().split_in(ascii_set(" ,-'")).list()
-  for proposal in advise(talk, book, Pace.new()).proposals {
+  for proposal in advise(talk, book, Pace.new()) {
     expect not spoken.has(proposal.entry.short)
     before = savings.keys_saved(talk, book)
     book.add(proposal.entry)
@@ -215,7 +215,7 @@ test "a phrase isn't proposed if it would only bring back the Backspaces that he
 test "any text that's said twice can be reviewed" (text: Text) {
   talk = Talk.parse("{text} {text}") else return
   expect_safe_estimates(talk, Book.new())
-  for proposal in advise(talk, Book.new(), Pace.new()).proposals {
+  for proposal in advise(talk, Book.new(), Pace.new()) {
     expect savings.places(talk, proposal.entry.long).size >= 2
   }
 }
@@ -265,7 +265,7 @@ test "of two that save the same time, more keys come first, then fewer words, th
   pace.record("rhythm", 1800ms)
   pace.record("ribosomes", 450ms)
   pace.record("of", 1150ms)
-  rows = advise(talk_of("rhythm, ribosomes, ".repeat(2)), Book.new(), pace).proposals
+  rows = advise(talk_of("rhythm, ribosomes, ".repeat(2)), Book.new(), pace)
   expect rows.map(row => (row.keys_saved, row.time_saved)) == [(12, 1500ms), (6, 1500ms)]
 
   expect advice_for("so long, organism, molecule, ".repeat(2))
@@ -370,7 +370,7 @@ fn rivals(talk: Talk, book: Book, pace: Pace) -> List<(Duration, Int)> {
 test "no phrase that overlaps nothing would save more in a row's place" (sitting: Sitting) {
   (talk, pace) = (sitting.talk(), sitting.pace())
   var book = sitting.book()
-  rows = advise(talk, book, pace).proposals
+  rows = advise(talk, book, pace)
   for row in rows {
     for rival in rivals(talk, book, pace) { expect rival <= (row.time_saved, row.keys_saved) }
     book.add(row.entry)
@@ -397,7 +397,7 @@ test "a phrase isn't proposed a second time, though a numbered short form would 
 test "each row is for a phrase that neither her list nor another row has" (sitting: Sitting) {
   hers = sitting.book()
   var known = Set.of(hers.entries().map(entry => entry.long.lower_ascii()))
-  for row in advise(sitting.talk(), hers, sitting.pace()).proposals {
+  for row in advise(sitting.talk(), hers, sitting.pace()) {
     expect not known.has(row.entry.long.lower_ascii())
     known.add(row.entry.long.lower_ascii())
   }
@@ -405,7 +405,7 @@ test "each row is for a phrase that neither her list nor another row has" (sitti
 
 test "a row that overlaps no other phrase saves no more than the row above" (sitting: Sitting) {
   talk = sitting.talk()
-  rows = advise(talk, sitting.book(), sitting.pace()).proposals
+  rows = advise(talk, sitting.book(), sitting.pace())
   for at in 1..rows.size {
     var others = sitting.book()
     for other in rows[..at] + rows[at + 1..] { others.add(other.entry) }
@@ -418,7 +418,7 @@ test "a row that overlaps no other phrase saves no more than the row above" (sit
 test "wherever a row ends up, it counts just what it adds to those above" (sitting: Sitting) {
   talk = sitting.talk()
   var book = sitting.book()
-  for row in advise(talk, book, sitting.pace()).proposals {
+  for row in advise(talk, book, sitting.pace()) {
     before = savings.keys_saved(talk, book)
     book.add(row.entry)
     expect savings.keys_saved(talk, book) - before == row.keys_saved
@@ -443,14 +443,14 @@ test "a phrase that turns out to save nothing is passed over, and the review goe
   edit wrong = candidates.first_where(each_one => each_one.subject.phrase.text == "cell membrane")
     else panic("it's said twice")
   wrong.entry = Entry.new("cm", "cell wall")
-  rows = choose_rows(candidates, talk, Book.new()).proposals
+  rows = choose_rows(candidates, talk, Book.new())
   expect rows.map(row => "{row.entry.short} {row.keys_saved}").join(", ") == "mbr 10, org 10, cl 4"
 }
 
 // A phrase that's passed over shows no sign of it, so this looks at each one before every row.
 fn expect_safe_estimates(talk: Talk, hers: Book) {
   var book = copy hers
-  for row in advise(talk, hers, Pace.new()).proposals.map(row => some(row)) + [none] {
+  for row in advise(talk, hers, Pace.new()).map(row => some(row)) + [none] {
     plan = savings.plan(talk, book)
     for candidate in candidates_in(talk, book, Pace.new()) {
       keys = estimate(candidate, plan.uses) else continue
@@ -520,10 +520,10 @@ test "an estimate is never more than the real saving, however the phrases overla
 // The talk's rows, once the one that has the short form `was` has `short` in its place.
 fn rows_after(transcript: Str, was: Str, short: Str) -> List<Text> {
   talk = talk_of(transcript)
-  var rows = advise(talk, Book.new(), Pace.new()).proposals
+  var rows = advise(talk, Book.new(), Pace.new())
   edit changed = rows.first_where(row => row.entry.short == was) else panic("it's proposed")
   changed.entry = Entry.new(short, changed.entry.long)
-  reranked(rows, talk, Book.new()).map(row => "{row.entry.short} {row.keys_saved}")
+  ranking.reranked(rows, talk, Book.new()).map(row => "{row.entry.short} {row.keys_saved}")
 }
 
 test "a row moves down with a longer short form, and up with a shorter one" {
@@ -544,8 +544,8 @@ test "rows that are ranked again with the same short forms come out as they were
   sitting: Sitting,
 ) {
   (talk, book) = (sitting.talk(), sitting.book())
-  rows = advise(talk, book, sitting.pace()).proposals
-  expect reranked(rows.reversed(), talk, book) == rows
+  rows = advise(talk, book, sitting.pace())
+  expect ranking.reranked(rows.reversed(), talk, book) == rows
 }
 
 type Letters = Int where 1 <= it <= 14
@@ -556,12 +556,12 @@ test "whatever short forms she chooses, rows that overlap nothing stay in order"
   renames: Renames,
 ) {
   (talk, hers) = (sitting.talk(), sitting.book())
-  var rows = advise(talk, hers, sitting.pace()).proposals
+  var rows = advise(talk, hers, sitting.pace())
   if rows.is_empty() { return }
   for step, (pick, letters) in renames {
     at = pick % rows.size
     rows[at].entry = rows[at].entry.with_short("{"q".repeat(letters - 1)}{step}")
-    rows = reranked(rows, talk, hers)
+    rows = ranking.reranked(rows, talk, hers)
     for index, row in rows {
       var others = Book.new()
       for entry in all_but(index, rows, hers) { others.add(entry) }

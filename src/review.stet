@@ -2,7 +2,8 @@
 import ./book { Book, Entry, Refusal }
 import ./misses { Missed }
 import ./practice { Practice }
-import ./proposals { Proposal }
+import ./proposals
+import ./ranking { Proposal }
 import ./savings
 import ./score { Gauges }
 import ./talk { Talk }
@@ -34,7 +35,7 @@ pub type Review {
   talk: Frozen<Talk>,
   book: Book,
 }
-  claim proposals.are_sound(rows_of(@choices), @talk.value, @book)
+  claim ranking.are_sound(rows_of(@choices), @talk.value, @book)
   claim @saved_already == savings.keys_saved(@talk.value, @book)
   claim savings.would_add(ticked_in(@choices), @saved_by_ticked, @talk.value, @book)
 
@@ -62,10 +63,10 @@ pub fn Review.new(practice: Practice, talk: Frozen<Talk>, book: Book, had: Book)
   claim identical(result.talk, talk) and identical(result.book, book)
   claim every choice in result.choices { choice.proposal.keys_saved > 0 }
 
-  advice = proposals.advise(talk.value, book, practice.pace())
-  choices = advice.proposals.map(proposal => Choice { proposal })
+  rows = proposals.advise(talk.value, book, practice.pace())
+  choices = rows.map(proposal => Choice { proposal })
   saved_already = savings.keys_saved(talk.value, book)
-  prove rows_of(choices) == advice.proposals
+  prove rows_of(choices) == rows
   prove ticked_in(choices) == []
   proof savings.counted_once([], 0, talk.value, book, book)
   Review {
@@ -160,19 +161,19 @@ fn Review.check_short(self, entry: Entry) {
 
 // Each tick goes with its row.
 fn reranked(choices: [Choice], talk: Talk, book: Book) -> List<Choice> {
-  proved require proposals.are_new(rows_of(choices), talk, book)
-  claim proposals.are_sound(rows_of(result), talk, book) and result.size == choices.size
+  proved require ranking.are_new(rows_of(choices), talk, book)
+  claim ranking.are_sound(rows_of(result), talk, book) and result.size == choices.size
   claim every choice in choices { has_row(result, choice.proposal.entry, choice.is_ticked) }
 
   ticked = ticked_entries(choices)
-  rows = proposals.reranked(choices.map(choice => choice.proposal), talk, book)
+  rows = ranking.reranked(choices.map(choice => choice.proposal), talk, book)
   ranked = rows.map(proposal => Choice { proposal, is_ticked: ticked.has(proposal.entry) })
   prove rows_of(ranked) == rows
   prove every index, choice in choices {
     has_row(ranked, choice.proposal.entry, choice.is_ticked)
   } by {
-    prove proposals.entries_of(rows_of(choices))[index] == choice.proposal.entry
-    prove proposals.entries_of(rows).has(choice.proposal.entry)
+    prove ranking.entries_of(rows_of(choices))[index] == choice.proposal.entry
+    prove ranking.entries_of(rows).has(choice.proposal.entry)
     ticked_just_if_listed(choices, index, book)
   }
 
@@ -181,7 +182,7 @@ fn reranked(choices: [Choice], talk: Talk, book: Book) -> List<Choice> {
 
 // The rows' own figures can't be added up, since each depends on all of the rows above it.
 fn Review.retick(edit self, take choices: List<Choice>) {
-  proved require proposals.are_sound(rows_of(choices), @talk.value, @book)
+  proved require ranking.are_sound(rows_of(choices), @talk.value, @book)
   claim @choices == old choices
 
   ticked = ticked_entries(choices)
@@ -193,19 +194,19 @@ fn Review.retick(edit self, take choices: List<Choice>) {
 }
 
 proof fn some_have_room(choices: [Choice], book: Book) {
-  require book.has_room_for(proposals.entries_of(rows_of(choices)))
+  require book.has_room_for(ranking.entries_of(rows_of(choices)))
   claim book.has_room_for(ticked_in(choices))
 }
 
 // No two rows have the same entry, so a row's entry tells whether it's ticked.
 proof fn ticked_just_if_listed(choices: [Choice], index: Int, book: Book) {
-  require 0 <= index < choices.size and book.has_room_for(proposals.entries_of(rows_of(choices)))
+  require 0 <= index < choices.size and book.has_room_for(ranking.entries_of(rows_of(choices)))
   claim ticked_in(choices).has(choices[index].proposal.entry) == choices[index].is_ticked
 }
 
 proof fn still_new(before: [Choice], after: [Choice], at: Int, talk: Talk, book: Book) {
   require 0 <= at < before.size == after.size and after == before.with_item_at(at, after[at])
-  require proposals.are_new(rows_of(before), talk, book)
+  require ranking.are_new(rows_of(before), talk, book)
   require is_free(after[at].proposal.entry.short, before, at, talk, book)
-  claim proposals.are_new(rows_of(after), talk, book)
+  claim ranking.are_new(rows_of(after), talk, book)
 }

@@ -1,5 +1,5 @@
-// The lemmas behind the claims of proposals.stet.
-part of proposals
+// The lemmas behind the claims of ranking.stet.
+part of ranking
 
 // Swapping two rows changes which entries come first only for the count that ends between them.
 proof fn still_sound(before: [Proposal], rows: [Proposal], at: Int, talk: Talk, book: Book) {
