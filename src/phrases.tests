@@ -1,6 +1,9 @@
-import ./book { Entry }
+import ./book { Book, Entry }
 import ./helpers { talk_of }
+import ./pace { Pace }
+import ./proposals
 import ./savings
+import ./sittings { rows_for }
 
 fn repeats(transcript: Str) -> List<Text> {
   repeated(talk_of(transcript)).map(phrase => "{phrase.text} {phrase.spans.size}")
@@ -114,5 +117,84 @@ test "once it's in her list, a phrase is found wherever it was said" {
       [phrase] = repeated(talk) else panic("the word is repeated")
       expect savings.places(talk, Entry.new("x", phrase.text).long) == phrase.spans
     }
+  }
+}
+
+table Said | text: Str   | is_clean: Bool {
+  plain    | "membrane"  | true
+  inside   | "o'clock"   | true
+  hyphened | "pre-"      | true
+  opening  | "'cell"     | false
+  closing  | "students'" | false
+  both     | "'n'"       | false
+  doubled  | "don't''"   | false
+  alone    | "'"         | false
+}
+
+type Sentence = List<Said> where it.size <= 8
+
+test "the phrases on offer are all those with no apostrophe at the edge of a word" (
+  sentence: Sentence,
+) {
+  var clean = Set<Text>()
+  for start in 0..sentence.size {
+    for end in start + 1..=min(start + 6, sentence.size) {
+      run = sentence[start..end]
+      if run.all(said => said.is_clean) { clean.add(run.map(said => said.text).join(" ")) }
+    }
+  }
+
+  apostrophe = each("'", "’", "\u{2bc}")
+  text = sentence.map(said => said.text).join(" ").replace("'", apostrophe)
+  talk = talk_of("So, {text}, {text}.")
+  expect Set.of(repeated(talk).map(phrase => phrase.text.replace(apostrophe, "'"))) == clean
+  for row in proposals.advise(talk, Book.new(), Pace.new()) {
+    expect clean.has(row.entry.long.replace(apostrophe, "'"))
+  }
+}
+
+// `lead` is the kind of its first letter or digit, if it has one.
+type Lead = letter | digit
+
+table Token    | text: Str        | lead: Lead? {
+  word         | "grams"          | :letter
+  formula      | "h2so4"          | :letter
+  dashed       | "-ology"         | :letter
+  numeral      | "二千五百"       | :letter
+  number       | "2000"           | :digit
+  ordinal      | "21st"           | :digit
+  negative     | "-273"           | :digit
+  underscored  | "_1945"          | :digit
+  quoted       | "-\u{2bc}90s"    | :digit
+  arabic       | "٢٠٠٠"           | :digit
+  accented     | "\u{301}500"     | :digit
+  accent_alone | "\u{301}\u{302}" | none
+}
+
+type Tokens = List<Token> where it.size <= 8
+
+test "the phrases on offer are all those whose first letter or digit isn't a digit" (
+  tokens: Tokens,
+) {
+  var wanted = Set<Text>()
+  for start in 0..tokens.size {
+    for end in start + 1..=min(start + 6, tokens.size) {
+      run = tokens[start..end]
+      if run.filter_map(token => token.lead).first() == :digit { continue }
+      wanted.add(run.map(token => token.text).join(" "))
+    }
+  }
+
+  text = tokens.map(token => token.text).join(" ")
+  talk = talk_of("So, {text}, {text}.")
+  expect Set.of(repeated(talk).map(phrase => phrase.text)) == wanted
+  for row in proposals.advise(talk, Book.new(), Pace.new()) { expect wanted.has(row.entry.long) }
+}
+
+test "no script's digits begin a proposal" {
+  for code in 0..=0x10ffff {
+    digit = Char.of(u32(code)) else continue
+    if unicode.category(digit) is not :decimal_number { continue }
+    expect rows_for("{digit}{digit}abcd, ".repeat(2)).is_empty()
   }
 }
