@@ -5,7 +5,6 @@ import ./app { App }
 import ./drill { Card, Drill, Feedback }
 import ./live_view
 import ./look
-import ./savings
 import ./talk { Talk }
 
 // How many characters of the talk may be shown on each side of a phrase.
@@ -59,7 +58,7 @@ fn question(card: Card, cards: Drill, talk: Talk) {
 // The phrase among the words that the speaker says around it, at a different place in each round.
 fn in_context(phrase: Str, talk: Talk, round: Size) -> List<Run> {
   highlighted = Run { text: phrase, style: Style { ..look.accent, underline: true } }
-  places = savings.places(talk, phrase)
+  places = talk.places(phrase)
   if places.is_empty() { return [highlighted] }
 
   place = places[round % places.size]

@@ -2,6 +2,7 @@
 import ./book { Book, Entry }
 import ./editor { Editor }
 import ./savings { Use }
+import ./search { WordIndex }
 import ./words { Span }
 
 // An abbreviation, how many times she missed it, and what that cost in all.
@@ -35,13 +36,13 @@ fn find(captions: Editor, had: Book, has: Book) -> List<Use> {
   claim every use in result { is_miss(use, captions, had, has) }
   claim savings.are_apart(result)
 
-  starts = word_starts(captions.chars)
+  index = WordIndex.new(captions.chars, words.spans(captions.chars))
   var possible = List<Use>()
   for short, long in has.long_forms {
     invariant every use in possible { is_miss(use, captions, had, has) }
 
     if had.long_forms.get(short) != long { continue }
-    for span in savings.places_in(captions.chars, starts, long) {
+    for span in index.places(captions.chars, long) {
       invariant every use in possible { is_miss(use, captions, had, has) }
 
       // An accent that she typed apart from its letter doesn't make the phrase longer.
@@ -58,13 +59,4 @@ fn find(captions: Editor, had: Book, has: Book) -> List<Use> {
 // The character after the phrase has to be by hand too, since that key would have expanded it.
 fn is_by_hand(span: Span, captions: Editor) -> Bool {
   captions.by_hand[span.start..span.end + 1].all(is_hers => is_hers)
-}
-
-fn word_starts(chars: [Char]) -> Map<Text, List<Size>> {
-  var starts = Map<Text, List<Size>>()
-  for span in words.spans(chars) {
-    starts.get_or_insert(words.fold(chars[span.start..span.end]), []).push(span.start)
-  }
-
-  starts
 }

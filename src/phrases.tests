@@ -2,7 +2,6 @@ import ./book { Book, Entry }
 import ./helpers { talk_of }
 import ./pace { Pace }
 import ./proposals
-import ./savings
 import ./sittings { rows_for }
 
 fn repeats(transcript: Str) -> List<Text> {
@@ -115,7 +114,7 @@ test "once it's in her list, a phrase is found wherever it was said" {
       accent = Char.of(u32(code)) else panic("these are the combining accents")
       talk = talk_of("{capital}{accent}abc. ".repeat(2))
       [phrase] = repeated(talk) else panic("the word is repeated")
-      expect savings.places(talk, Entry.new("x", phrase.text).long) == phrase.spans
+      expect talk.places(Entry.new("x", phrase.text).long) == phrase.spans
     }
   }
 }

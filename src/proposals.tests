@@ -158,7 +158,7 @@ test "any text that's said twice can be reviewed" (text: Text) {
   talk = Talk.parse("{text} {text}") else return
   expect_safe_estimates(talk, Book.new())
   for proposal in advise(talk, Book.new(), Pace.new()) {
-    expect savings.places(talk, proposal.entry.long).size >= 2
+    expect talk.places(proposal.entry.long).size >= 2
   }
 }
 

@@ -22,8 +22,8 @@ fn all_but(at: Int, rows: [Proposal], hers: Book) -> List<Entry> {
 }
 
 fn overlaps_any(talk: Talk, phrase: Str, book: Book) -> Bool {
-  others = book.entries().flat_map(entry => savings.places(talk, entry.long))
-  savings.places(talk, phrase)
+  others = book.entries().flat_map(entry => talk.places(entry.long))
+  talk.places(phrase)
     .any(span => others.any(other => span.start < other.end and other.start < span.end))
 }
 

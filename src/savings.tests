@@ -2,6 +2,7 @@ import unicode
 import ./book { Entry }
 import ./editor { Editor }
 import ./helpers { book_of, book_skipping_taken, talk_of }
+import ./pieces { Piece, Transcript, joined }
 
 fn saved(transcript: Str, pairs: [(Str, Str)]) -> Int {
   keys_saved(talk_of(transcript), book_of(pairs))
@@ -96,22 +97,9 @@ test "an accented letter is the same whole or in parts, and small or capital" {
       expect entry.short == Entry.new(entry.short, "x").short
       expect book_of([(whole, "x")]).expansion(spelling.char_list()) is not none
       expect talk_of(spelling).has_word(Entry.new(whole, "x").short)
-      expect places(talk, entry.long).size == 3
+      expect talk.places(entry.long).size == 3
     }
   }
-}
-
-// With so few pieces, phrases often overlap, and short forms are often words of the talk.
-table Piece | text: Str {
-  a         | "a "
-  bee       | "bee "
-  capital   | "Bee "
-  long      | "déjà "
-  joined    | "bee-"
-  comma     | "a, "
-  bracket   | "("
-  glued     | "a"
-  dash      | "- "
 }
 
 table Short {
@@ -121,55 +109,12 @@ table Short {
   yy
 }
 
-type Transcript = List<Piece> where it.size <= 12
 type Phrase = List<Piece> where 1 <= it.size <= 3
-
-fn joined(pieces: [Piece]) -> Text { pieces.map(piece => piece.text).join("") }
 
 fn book_from(pairs: [(Short, Phrase)], ending: Str) -> Book {
   book_skipping_taken(
     pairs.map(((short, phrase)) => Entry.new(short.name, joined(phrase) + ending))
   )
-}
-
-type LongPhrase = List<Piece> where 1 <= it.size <= 6
-
-// The talk has the phrase among other words, and some of its words more often than others.
-fn talk_around(phrase: Str, pieces: Transcript) -> Talk {
-  talk_of("{joined(pieces)}{phrase} zed {phrase} {joined(pieces)}")
-}
-
-test "a phrase is found wherever it stands as whole words, and nowhere else" (
-  pieces: Transcript,
-  said: LongPhrase,
-) {
-  phrase = Entry.new("x", joined(said)).long
-  talk = talk_around(phrase, pieces)
-  chars = talk.chars
-  var wanted = List<words.Span>()
-  for start in 0..chars.size {
-    for end in start + 1..chars.size {
-      if (start > 0 and is_word_char(chars[start - 1])) or is_word_char(chars[end]) { continue }
-      if words.fold(chars[start..end]) == words.fold(phrase.char_list()) {
-        wanted.push(words.Span { start, end })
-      }
-    }
-  }
-
-  expect places(talk, phrase) == wanted
-}
-
-test "a phrase is tried in no more places than any of its words is said" (
-  pieces: Transcript,
-  said: LongPhrase,
-) {
-  phrase = Entry.new("x", joined(said)).long
-  talk = talk_around(phrase, pieces)
-  tried = possible_starts(talk.chars, talk.starts, phrase.char_list())
-  for word in phrase.lower_ascii().words() {
-    times = talk.starts_of(word).size
-    expect times == 0 or tried.size <= times
-  }
 }
 
 // Types the talk into the real editor as the plan says. Returns the text, and the keys that it

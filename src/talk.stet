@@ -1,5 +1,6 @@
 // A transcript, split into words.
 import unicode
+import ./search { WordIndex }
 import ./words { Span }
 
 pub data Word { span: Span, key: Text }
@@ -16,8 +17,7 @@ pub type Talk {
   pub readonly words: List<Word>,
   // The key of each word, and of each part of one, such as the "ray" of "x-ray".
   vocabulary: Set<Text>,
-  // Where each word starts in `chars`, by its folded spelling.
-  pub readonly starts: Map<Text, List<Size>>,
+  pub readonly index: WordIndex,
 }
   claim @words.size > 0
   claim every word in @words { words.is_whole_word(@chars, word.span.start, word.span.end) }
@@ -34,7 +34,7 @@ pub type Talk {
     }
   }
   claim every spelling: Text {
-    (@starts.get(spelling) else []) == starts_in(@chars, @words, spelling)
+    (@index.starts.get(spelling) else []) == starts_in(@chars, @words, spelling)
   }
   claim every span: Span {
     if words.is_whole_word(@chars, span.start, span.end) {
@@ -42,9 +42,7 @@ pub type Talk {
     }
   }
 
-pub spec fn Word.spelling(self, chars: [Char]) -> [u8] {
-  if @span.end <= chars.size { words.fold(chars[@span.start..@span.end]).bytes } else { [] }
-}
+pub spec fn Word.spelling(self, chars: [Char]) -> [u8] { search.spelling_at(@span, chars) }
 
 pub spec fn starts_in(chars: [Char], spoken: [Word], spelling: Str) -> [Size] {
   spoken.filter(word => word.spelling(chars) == spelling).map(word => word.span.start)
@@ -60,17 +58,22 @@ pub fn Talk.parse(transcript: Str) -> Talk? {
   var vocabulary = parts_of_words(chars)
   vocabulary.extend(found.map(word => word.key))
 
-  var starts = Map<Text, List<Size>>()
-  for at, word in spoken {
-    invariant every spelling: Text {
-      (starts.get(spelling) else []) == starts_in(chars, spoken[..at], spelling)
-    }
-
-    starts.get_or_insert(words.fold(chars[word.span.start..word.span.end]), [])
-      .push(word.span.start)
+  index = WordIndex.new(chars, spoken.map(word => word.span))
+  prove every spelling: Text {
+    (index.starts.get(spelling) else []) == starts_in(chars, spoken, spelling)
+  } by {
+    same_starts(chars, spoken, spelling)
   }
 
-  Talk { chars, words: spoken, vocabulary, starts }
+  Talk { chars, words: spoken, vocabulary, index }
+}
+
+// The index knows the words only by their spans.
+proof fn same_starts(chars: [Char], spoken: [Word], spelling: Str) {
+  claim search.starts_among(chars, spoken.map(word => word.span), spelling)
+    == starts_in(chars, spoken, spelling)
+
+  if spoken.size > 0 { same_starts(chars, spoken[..spoken.size - 1], spelling) }
 }
 
 // Returns where each word that's spelled this way starts, in order. Unlike `has_word`, it tells
@@ -78,8 +81,11 @@ pub fn Talk.parse(transcript: Str) -> Talk? {
 pub fn Talk.starts_of(self, spelling: Str) -> [Size] {
   claim result == starts_in(@chars, @words, spelling)
 
-  @starts.get(spelling) else []
+  @index.starts_of(spelling)
 }
+
+// Returns each place where the talk has this phrase as whole words.
+pub fn Talk.places(self, phrase: Str) -> List<Span> { @index.places(@chars, phrase) }
 
 // A whole word of the text has this key. It doesn't go by `words`, in case that has missed one.
 pub spec fn Talk.says(self, key: Str) -> Bool {
