@@ -1,7 +1,7 @@
 // Where she typed a phrase by hand, though she had a short form for it.
 import ./book { Book, Entry }
 import ./editor { Editor }
-import ./savings { Use }
+import ./overlaps { Use }
 import ./search { WordIndex }
 import ./words { Span }
 
@@ -14,7 +14,7 @@ pub fn tally(captions: Editor, had: Book, has: Book) -> List<Missed> {
   by_short = find(captions, had, has).group_by(use => use.short)
   var missed = has.entries().filter_map(entry => {
     uses = try by_short.get(entry.short)
-    Missed { entry, times: uses.size, keys: uses.sum(use => use.keys_saved()) }
+    Missed { entry, times: uses.size, keys: uses.sum(use => use.gain) }
   })
 
   missed.sort_by_int(row => -row.keys)
@@ -24,17 +24,16 @@ pub fn tally(captions: Editor, had: Book, has: Book) -> List<Missed> {
 // The short form would have given these captions, with the list that she had and the one that she
 // has, and in fewer keys than she pressed for them.
 spec fn is_miss(use: Use, captions: Editor, had: Book, has: Book) -> Bool {
-  savings.works(use, captions.chars, has)
+  use.works(captions.chars, has)
     and had.long_forms.get(use.short) == has.long_forms.get(use.short)
-    and use.undos_avoided == 0
-    and 0 < use.keys_saved() <= use.end - use.start - use.short.char_count()
+    and 0 < use.gain <= use.end - use.start - use.short.char_count()
     and every at in use.start..=use.end { captions.by_hand.get(at) == true }
 }
 
 // Returns the misses that cost the most without overlapping.
 fn find(captions: Editor, had: Book, has: Book) -> List<Use> {
   claim every use in result { is_miss(use, captions, had, has) }
-  claim savings.are_apart(result)
+  claim overlaps.are_apart(result)
 
   index = WordIndex.new(captions.chars, words.spans(captions.chars))
   var possible = List<Use>()
@@ -46,14 +45,15 @@ fn find(captions: Editor, had: Book, has: Book) -> List<Use> {
       invariant every use in possible { is_miss(use, captions, had, has) }
 
       // An accent that she typed apart from its letter doesn't make the phrase longer.
-      uncounted = max(span.end - span.start - long.char_count(), 0)
-      use = Use { start: span.start, end: span.end, short, undos_avoided: 0, uncounted }
-      if use.keys_saved() > 0 and is_by_hand(span, captions) { possible.push(use) }
+      gain = min(span.end - span.start, long.char_count()) - short.char_count()
+      if gain > 0 and is_by_hand(span, captions) {
+        possible.push(Use { start: span.start, end: span.end, short, gain })
+      }
     }
   }
 
   possible.sort_by_int(use => use.start)
-  savings.choose(possible)
+  overlaps.choose(possible)
 }
 
 // The character after the phrase has to be by hand too, since that key would have expanded it.

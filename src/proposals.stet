@@ -1,9 +1,10 @@
 // Chooses the abbreviations that would save the trainee the most time on a talk.
 import ./book { Book, Entry }
+import ./overlaps { Use }
 import ./pace { Pace }
 import ./phrases
 import ./ranking { Proposal, Ranking, Subject, adds_up, are_sound, entries_of }
-import ./savings { Use }
+import ./savings
 import ./shorts
 import ./talk { Talk }
 import ./words

@@ -3,8 +3,9 @@
 part proofs/ranking
 
 import ./book { Book, Entry }
+import ./overlaps { Use }
 import ./phrases { Phrase }
-import ./savings { Plan, Use }
+import ./savings { Plan }
 import ./talk { Talk }
 import ./words { Span }
 
@@ -111,7 +112,7 @@ pub fn gains(subject: Subject, entry: Entry, uses: [Use]) -> List<Int> {
 fn displaced(span: Span, uses: [Use]) -> Int {
   first = uses.partition_point(use => use.end < span.start)
   end = uses.partition_point(use => use.start <= span.end)
-  uses[first..end].sum(use => use.gain())
+  uses[first..end].sum(use => use.gain)
 }
 
 // Counts these rows and puts them in order again, and keeps every one of them.

@@ -3,56 +3,28 @@
 part proofs/savings
 
 import ./book { Book, Entry }
+import ./overlaps { Use, are_apart, total_gain }
 import ./talk { Talk, Word }
-import ./words { is_word_char }
-
-// Typing `short` in place of the talk's characters from `start` up to `end`. `undos_avoided` counts
-// the words there that are also short forms, and `uncounted` any characters that aren't to count as
-// saved.
-pub data Use { start: Size, end: Size, short: Text, undos_avoided: Size, uncounted: Size = 0 }
-  where start < end
-
-// The key that ends the word is pressed either way, so it isn't counted.
-pub fn Use.keys_saved(self) -> Int { @end - @start - @uncounted - @short.char_count() }
-
-pub fn Use.gain(self) -> Int { @keys_saved() + @undos_avoided }
+import ./words { Span }
 
 // `undos` counts the words that are typed by hand but are also short forms. Each costs a Backspace.
 pub data Plan { uses: List<Use>, undos: Size }
 
-pub fn Plan.keys_saved(self) -> Int { @uses.sum(use => use.keys_saved()) - @undos }
+pub fn Plan.keys_saved(self) -> Int { @uses.sum(use => chars_saved(use)) - @undos }
 
-// The short form would be a whole word there, a key follows to expand it, and it gives the talk's
-// own text, capitals aside.
-pub spec fn works(use: Use, chars: [Char], book: Book) -> Bool {
-  words.stands_alone(chars, use.start, use.end)
-    and use.end < chars.size
-    and book.long_forms.get(use.short) is some(long)
-    and words.fold(chars[use.start..use.end]) == words.fold(long.char_list())
-}
+// The key that ends the word is pressed either way, so it isn't counted.
+fn chars_saved(use: Use) -> Int { use.end - use.start - use.short.char_count() }
 
-pub spec fn are_apart(uses: [Use]) -> Bool {
-  every later in 0..uses.size {
-    every earlier in 0..later { uses[earlier].end < uses[later].start }
-  }
-}
-
-pub spec fn is_in_order(uses: [Use]) -> Bool {
-  every later in 0..uses.size {
-    every earlier in 0..later { uses[earlier].start <= uses[later].start }
-  }
-}
-
-pub spec fn total_gain(uses: [Use]) -> Int {
-  uses.sum(use => use.end - use.start - use.uncounted - use.short.char_count() + use.undos_avoided)
-}
-
-// Her list has the short form, and the search finds its phrase there.
+// Her list has the short form, and the search finds its phrase there. It gains the characters
+// that she doesn't type, and the Backspace for each clash among them.
 spec fn is_possible(use: Use, talk: Talk, book: Book) -> Bool {
   book.long_forms.get(use.short) is some(long)
-    and talk.places(long).has(words.Span { start: use.start, end: use.end })
-    and use.undos_avoided == clashes_in(use.start, use.end, talk, book)
-    and use.uncounted == 0
+    and talk.places(long).has(Span { start: use.start, end: use.end })
+    and use.gain == gain_of(use, talk, book)
+}
+
+spec fn gain_of(use: Use, talk: Talk, book: Book) -> Int {
+  use.end - use.start - use.short.char_count() + clashes_in(use.start, use.end, talk, book)
 }
 
 // The word is also one of her short forms, so it expands if she types it by hand.
@@ -68,7 +40,7 @@ spec fn covers(use: Use, word: Word) -> Bool { use.start <= word.span.start < us
 
 // Returns the way of typing the talk that takes the fewest keys, without editing an expansion.
 pub fn plan(talk: Talk, book: Book) -> Plan {
-  claim every use in result.uses { works(use, talk.chars, book) }
+  claim every use in result.uses { use.works(talk.chars, book) }
   claim are_apart(result.uses)
 
   // There's a Backspace for each clash that's left to type by hand, and for nothing else.
@@ -90,38 +62,37 @@ pub fn plan(talk: Talk, book: Book) -> Plan {
   clashes = clash_starts(talk, book)
   var possible = List<Use>()
   for short, long in book.long_forms {
-    invariant every use in possible { works(use, talk.chars, book) }
+    invariant every use in possible { use.works(talk.chars, book) }
     invariant every use in possible { is_possible(use, talk, book) }
     invariant every use: Use {
       if is_possible(use, talk, book) and not _rest.has(use.short) { possible.has(use) }
     }
 
-    invariant every use in possible {
-      use.undos_avoided == clashes_in(use.start, use.end, talk, book)
-    }
+    invariant every use in possible { use.gain == gain_of(use, talk, book) }
 
     possible.append(talk.places(long).map(span => {
-      Use { start: span.start, end: span.end, short, undos_avoided: count_inside(span, clashes) }
+      gain = span.end - span.start - short.char_count() + count_inside(span, clashes)
+      Use { start: span.start, end: span.end, short, gain }
     }))
   }
 
   possible.sort_by_int(use => use.start)
-  uses = choose(possible)
+  uses = overlaps.choose(possible)
   proof covered_once(uses, talk, book)
-  Plan { uses, undos: clashes.size - uses.sum(use => use.undos_avoided) }
+  Plan { uses, undos: clashes.size - uses.sum(use => use.gain - chars_saved(use)) }
 }
 
 // Where each clash starts, in order.
 fn clash_starts(talk: Talk, book: Book) -> List<Size> {
   claim result.is_sorted()
   claim result.size == talk.words.count(word => is_clash(word, talk, book))
-  claim every span: words.Span {
+  claim every span: Span {
     result.count(at => span.start <= at < span.end) == clashes_in(span.start, span.end, talk, book)
   }
 
   shorts = book.long_forms.keys()
   starts = shorts.flat_map(short => copy talk.starts_of(short))
-  prove every span: words.Span {
+  prove every span: Span {
     starts.count(at => span.start <= at < span.end) == clashes_in(span.start, span.end, talk, book)
   } by {
     found_once_each(starts, shorts, talk, book, span.start, span.end)
@@ -171,55 +142,9 @@ pub proof fn counted_once(entries: [Entry], keys: Int, talk: Talk, book: Book, g
   }
 }
 
-fn count_inside(span: words.Span, positions: [Size]) -> Int {
+fn count_inside(span: Span, positions: [Size]) -> Int {
   proved require positions.is_sorted()
   claim result == positions.count(at => span.start <= at < span.end)
 
   positions.partition_point(at => at < span.end) - positions.partition_point(at => at < span.start)
-}
-
-// Picks the uses that gain the most without overlapping, from ones that are in order of their
-// start.
-pub fn choose(possible: [Use]) -> List<Use> {
-  proved require is_in_order(possible)
-  claim are_apart(result) and every use in result { possible.has(use) }
-  claim every other: List<Use> {
-    if are_apart(other) and every use in other { possible.has(use) } {
-      total_gain(other) <= total_gain(result)
-    }
-  }
-
-  // `best[i]` is the most that can be gained from `possible[i..]`.
-  var best = List.filled(possible.size + 1, 0)
-  for i, use in reverse possible {
-    invariant is_table(best, possible, i)
-
-    next = possible.partition_point(other => other.start <= use.end)
-    best[i] = max(best[i + 1], use.gain() + best[next])
-  }
-
-  prove every other: List<Use> {
-    if are_apart(other) and every use in other { possible.has(use) } {
-      total_gain(other) <= best[0]
-    }
-  } by {
-    none_gains_more(best, possible, 0, other)
-  }
-
-  var chosen = List<Use>(), free_from = 0
-  spec var resume_at = 0
-  for i, use in possible {
-    invariant every taken in chosen { taken.end < free_from and possible.has(taken) }
-    invariant 0 <= resume_at <= possible.size
-    invariant every k, other in possible { (k < resume_at) == (other.start < free_from) }
-    invariant total_gain(chosen) + best[max(i, resume_at)] == best[0]
-
-    if use.start >= free_from and best[i] > best[i + 1] {
-      chosen.push(use)
-      free_from = use.end + 1
-      spec resume_at = first_after(use, possible)
-    }
-  }
-
-  chosen
 }

@@ -3,6 +3,7 @@ import ./book { Entry }
 import ./editor { Editor }
 import ./helpers { book_of, book_skipping_taken, talk_of }
 import ./pieces { Piece, Transcript, joined }
+import ./words { is_word_char }
 
 fn saved(transcript: Str, pairs: [(Str, Str)]) -> Int {
   keys_saved(talk_of(transcript), book_of(pairs))

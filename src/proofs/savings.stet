@@ -3,7 +3,7 @@ part of savings
 
 proof fn fit_in_talk(uses: [Use], size: Int) {
   require size >= 0 and are_apart(uses) and every use in uses { use.start <= use.end <= size }
-  claim uses.sum(use => use.keys_saved()) <= size
+  claim uses.sum(use => chars_saved(use)) <= size
 
   if uses.last() is some(last) { fit_in_talk(uses[..uses.size - 1], last.start) }
 }
@@ -55,50 +55,15 @@ proof fn spellings_are_apart(shorts: [Text], talk: Talk, start: Int, end: Int) {
 // Uses that are apart never spare her the same Backspace.
 proof fn covered_once(uses: [Use], talk: Talk, book: Book) {
   require are_apart(uses)
-  require every use in uses {
-    use.undos_avoided == clashes_in(use.start, use.end, talk, book)
-  }
+  require every use in uses { use.gain == gain_of(use, talk, book) }
 
-  claim talk.words.count(word => is_clash(word, talk, book)) - uses.sum(use => use.undos_avoided)
+  claim talk.words.count(word => is_clash(word, talk, book))
+      - uses.sum(use => use.gain - (use.end - use.start - use.short.char_count()))
     == talk.words.count(
       word => is_clash(word, talk, book) and not uses.any(use => covers(use, word))
     )
 
   if uses.size > 0 { covered_once(uses[..uses.size - 1], talk, book) }
-}
-
-// The index of the first one that could follow `use`.
-spec fn first_after(use: Use, possible: [Use]) -> Int {
-  claim 0 <= result <= possible.size
-  claim if is_in_order(possible) {
-    every k, other in possible { (k < result) == (other.start <= use.end) }
-  }
-
-  possible.find_where(other => other.start > use.end) else possible.size
-}
-
-// From `first` on, each entry of `best` is the better of taking that use and passing it over.
-spec fn is_table(best: [Int], possible: [Use], first: Int) -> Bool {
-  best.size == possible.size + 1
-    and best[possible.size] == 0
-    and every i in max(first, 0)..possible.size {
-      best[i]
-        == max(best[i + 1], total_gain([possible[i]]) + best[first_after(possible[i], possible)])
-    }
-}
-
-proof fn none_gains_more(best: [Int], possible: [Use], first: Int, other: [Use]) {
-  require is_in_order(possible), is_table(best, possible, 0), 0 <= first <= possible.size
-  require are_apart(other), every use in other { possible[first..].has(use) }
-  claim total_gain(other) <= best[first]
-  decreases possible.size - first
-
-  if first == possible.size { return }
-  if other.size > 0 and other[0] == possible[first] {
-    none_gains_more(best, possible, first_after(possible[first], possible), other[1..])
-  } else {
-    none_gains_more(best, possible, first + 1, other)
-  }
 }
 
 // What a list saves doesn't depend on the order of its entries.
