@@ -77,6 +77,10 @@ pub fn App.finish_run(edit self, had: Book) {
   @screen = :review(Review.new(live.practice, @talk, @book, had))
 }
 
+pub fn App.start_drill(edit self, entries: [Entry], now: Duration, are_new: Bool = false) {
+  @screen = :drill(Drill.new(entries, are_new, now))
+}
+
 pub fn App.open_passages(edit self) {
   @step_to(:passages(Picking { selected: @progress.latest() }))
 }

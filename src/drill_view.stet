@@ -3,7 +3,7 @@ import extra/term_ui as ui
 import extra/tui { Run, Style }
 import ./app { App }
 import ./drill { Card, Drill, Feedback }
-import ./live_view
+import ./keyboard
 import ./look
 import ./talk { Talk }
 
@@ -30,7 +30,7 @@ pub fn show(edit state: App) {
   })
 
   ui.on_event(event => {
-    cards.press(live_view.keystroke(event) else return false, state.book, ui.elapsed())
+    cards.press(keyboard.keystroke(event) else return false, state.book, ui.elapsed())
     true
   })
 

@@ -3,7 +3,6 @@ import io
 import extra/term_ui as ui
 import ./app { App, Form }
 import ./book { Entry, Refusal }
-import ./drill { Drill }
 import ./list_file
 import ./look
 
@@ -67,15 +66,11 @@ pub fn show(edit state: App, list_path: Path) {
 
   state.screen = :list(browsing)
   if entries.get(browsing.selected) is some(entry) {
-    if ui.is_pressed(:enter, help: "drill this one") { start_drill(edit state, [entry]) }
-    if ui.is_pressed(:char('d'), help: "drill all") { start_drill(edit state, entries) }
+    if ui.is_pressed(:enter, help: "drill this one") { state.start_drill([entry], ui.elapsed()) }
+    if ui.is_pressed(:char('d'), help: "drill all") { state.start_drill(entries, ui.elapsed()) }
   }
 
   if ui.is_pressed(:escape, help: "back") { state.go_home() }
-}
-
-pub fn start_drill(edit state: App, entries: [Entry]) {
-  state.screen = :drill(Drill.new(entries, are_new: false, now: ui.elapsed()))
 }
 
 // Each dialog returns true when it closes.

@@ -2,9 +2,10 @@
 import extra/term_ui as ui
 import extra/tui { Frame, Run, Style }
 import ./app { App, Live }
+import ./keyboard
 import ./list_view
 import ./look
-import ./practice { Keystroke, Practice }
+import ./practice { Practice }
 import ./score
 import ./speech
 import ./talk { Talk }
@@ -40,7 +41,7 @@ pub fn show(edit state: App, list_path: Path) {
   })
 
   ui.on_event(event => {
-    key = keystroke(event) else return false
+    key = keyboard.keystroke(event) else return false
     live.tick(ui.elapsed())
     if not live.is_paused { live.practice.press(key, state.book) }
     true
@@ -57,16 +58,6 @@ pub fn show(edit state: App, list_path: Path) {
     had = state.book
     list_view.reload(edit state, list_path)
     state.finish_run(had)
-  }
-}
-
-pub fn keystroke(event: tui.Event) -> Keystroke? {
-  match event {
-    :key(:char(char), :plain) => :char(char)
-    :key(:enter, :plain) => :char('\n')
-    :key(:backspace, :plain) | :key(:char('h'), :ctrl) => :backspace
-    :key(:backspace, _) | :key(:char('w'), :ctrl) => :delete_word
-    else => none
   }
 }
 

@@ -2,7 +2,6 @@
 import extra/term_ui as ui
 import extra/tui { Style }
 import ./app { App }
-import ./list_view
 import ./look
 import ./misses { Missed }
 
@@ -27,7 +26,7 @@ pub fn show(edit state: App) {
   })
 
   if ui.is_pressed(:char('d'), help: "drill these") {
-    list_view.start_drill(edit state, missed.map(row => row.entry))
+    state.start_drill(missed.map(row => row.entry), ui.elapsed())
   }
 
   if ui.is_pressed(:escape, help: "back") { state.go_back() }

@@ -89,7 +89,7 @@ fn adopt_at_enter(edit state: App, list_path: Path) {
   ticked = review.ticked()
   if not ticked.is_empty() and ui.is_pressed(:enter, help: "adopt") {
     if list_view.try_change(edit state, () => list_file.add(list_path, ticked)) {
-      state.screen = :drill(Drill.new(ticked, are_new: true, now: ui.elapsed()))
+      state.start_drill(ticked, ui.elapsed(), are_new: true)
     }
   }
 }
