@@ -5,6 +5,7 @@ import ./drill { Drill }
 import ./practice { Practice }
 import ./progress { Progress }
 import ./review { Review }
+import ./saved_list { Problem }
 import ./speech { Speed }
 import ./talk { Stretch, Talk }
 
@@ -16,7 +17,7 @@ pub data Form { short: Text = "", long: Text = "" }
 
 pub type Dialog = adding(Form) | deleting(Entry)
 
-pub data Browsing { selected: Size = 0, dialog: Dialog? = none }
+pub data Browsing { selected: Size = 0, dialog: Dialog? = none, problem: Problem? = none }
 
 // The passage that's selected, and the page of it that she's reading.
 pub data Picking { selected: Size, page: Size = 0 }
@@ -30,9 +31,6 @@ pub type Screen =
   | passages(Picking)
   | misses(selected: Size)
 
-// Why her list couldn't be changed or read again.
-pub type Problem = taken(short: Text) | other(message: Text)
-
 pub data App {
   title: Text,
   talk: Frozen<Talk>,
@@ -42,7 +40,6 @@ pub data App {
   screen: Screen = :home,
   // The review that she has stepped out of, and that Esc takes her back to.
   open_review: Review? = none,
-  problem: Problem? = none,
 }
 
 pub fn App.new(title: Str, take talk: Talk, speed: Speed, book: Book) -> App {
@@ -69,12 +66,15 @@ pub fn App.start(edit self, played: Stretch, now: Duration) {
   @screen = :live(Live { practice: Practice.new(@talk.value, played, @speed), last_tick: now })
 }
 
-// `had` is her list as it was during the run, before it was read again.
-pub fn App.finish_run(edit self, had: Book) {
+// `had` is her list as it was during the run, before it was read again, and `problem` is why it
+// couldn't be.
+pub fn App.finish_run(edit self, had: Book, problem: Problem?) {
   :live(live) = edit @screen else panic("a run is under way")
   live.practice.finish(@book)
   @progress.edit_value(progress => progress.record(live.practice))
-  @screen = :review(Review.new(live.practice, @talk, @book, had))
+  var review = Review.new(live.practice, @talk, @book, had)
+  review.problem = problem
+  @screen = :review(review)
 }
 
 pub fn App.start_drill(edit self, entries: [Entry], now: Duration, are_new: Bool = false) {
@@ -94,10 +94,7 @@ pub fn App.go_back(edit self) {
   if @open_review.take() is some(review) { @screen = :review(review) } else { @go_home() }
 }
 
-pub fn App.go_home(edit self) {
-  @screen = :home
-  @problem = none
-}
+pub fn App.go_home(edit self) { @screen = :home }
 
 pub fn Picking.select(edit self, index: Size) {
   if index != @selected { self = Picking { selected: index } }

@@ -1,10 +1,10 @@
 // The screen that lists her abbreviations, where she can add and delete them.
-import io
 import extra/term_ui as ui
 import ./app { App, Form }
-import ./book { Entry, Refusal }
+import ./book { Book, Entry, Refusal }
 import ./list_file
 import ./look
+import ./saved_list { Problem }
 
 const columns = [
   ui.TableColumn { title: "Short", width: :at_most(16) },
@@ -42,7 +42,7 @@ pub fn show(edit state: App, list_path: Path) {
     )
   })
 
-  if browsing.dialog is none { show_problem(state) }
+  if browsing.dialog is none { look.show_problem(browsing.problem) }
   if ui.is_pressed(:char('a'), help: "add") { browsing.dialog = :adding(Form {}) }
   if entries.get(browsing.selected) is some(entry) and ui.is_pressed(:char('x'), help: "delete") {
     browsing.dialog = :deleting(entry)
@@ -50,8 +50,8 @@ pub fn show(edit state: App, list_path: Path) {
 
   if edit browsing.dialog is some(dialog) {
     is_closed = match edit dialog {
-      :adding(form) => add_dialog(edit state, edit form, list_path)
-      :deleting(entry) => delete_dialog(edit state, entry, list_path)
+      :adding(form) => add_dialog(edit form, edit state.book, edit browsing.problem, list_path)
+      :deleting(entry) => delete_dialog(entry, edit state.book, edit browsing.problem, list_path)
     }
 
     if is_closed {
@@ -60,7 +60,7 @@ pub fn show(edit state: App, list_path: Path) {
       }
 
       browsing.dialog = none
-      state.problem = none
+      browsing.problem = none
     }
   }
 
@@ -74,19 +74,24 @@ pub fn show(edit state: App, list_path: Path) {
 }
 
 // Each dialog returns true when it closes.
-fn add_dialog(edit state: App, edit form: Form, list_path: Path) -> Bool {
+fn add_dialog(edit form: Form, edit book: Book, edit problem: Problem?, list_path: Path) -> Bool {
   var is_closed = false
   ui.dialog("add", "New abbreviation", () => {
     ui.label("Short form", style: look.muted)
     if ui.text_input("short", edit form.short, placeholder: "cm") { ui.focus("long") }
     ui.label("Stands for", style: look.muted)
     if ui.text_input("long", edit form.long, placeholder: "cell membrane") {
-      is_closed = try_change(edit state, () => {
-        list_file.add(list_path, [Entry.new(form.short, form.long)])
+      problem = saved_list.try_change(edit book, () => {
+        // The form shows her short form, so the message needn't name it.
+        list_file.add(list_path, [Entry.new(form.short, form.long)]) catch list_file.Taken(_) {
+          fail Refusal.taken
+        }
       })
+
+      is_closed = problem is none
     }
 
-    show_problem(state)
+    look.show_problem(problem)
     ui.label("enter save  tab other field  escape cancel", style: look.muted)
     if ui.is_pressed(:escape) { is_closed = true }
   })
@@ -94,62 +99,19 @@ fn add_dialog(edit state: App, edit form: Form, list_path: Path) -> Bool {
   is_closed
 }
 
-fn delete_dialog(edit state: App, entry: Entry, list_path: Path) -> Bool {
+fn delete_dialog(entry: Entry, edit book: Book, edit problem: Problem?, list_path: Path) -> Bool {
   var is_closed = false
   ui.dialog("delete", "Delete this abbreviation?", () => {
     ui.text("{entry.short} = {entry.long}")
     if ui.is_pressed(:char('y'), help: "delete") {
-      is_closed = try_change(edit state, () => list_file.remove(list_path, entry))
+      problem = saved_list.try_change(edit book, () => list_file.remove(list_path, entry))
+      is_closed = problem is none
     }
 
     if ui.is_pressed(:escape, help: "keep") { is_closed = true }
-    show_problem(state)
+    look.show_problem(problem)
     ui.key_help()
   })
 
   is_closed
-}
-
-// Takes up the list that `save` returns, or else notes why it failed. So what's on the screen has
-// always been saved.
-pub fn try_change(
-  edit state: App,
-  save: fn() -> book.Book fails Refusal | list_file.Taken | list_file.Damaged | io.Error,
-) -> Bool {
-  state.book = save() catch e {
-    state.problem = match e {
-      list_file.Taken(taken) => :taken(taken.short)
-      Refusal(refusal) => :other("Not saved: {refusal.message}.")
-      list_file.Damaged(damage) => :other("Not saved: your list has a mistake on {damage}.")
-      io.Error(reason) => :other("Not saved: {reason}.")
-    }
-
-    return false
-  }
-
-  state.problem = none
-  true
-}
-
-// She may have edited the file, or saved to it from another copy of the program. If it can't be
-// read, she goes on with the list that she had.
-pub fn reload(edit state: App, list_path: Path) {
-  state.problem = none
-  state.book = list_file.load(list_path) catch e {
-    state.problem = :other("This is your list as it was, since its file can't be read: {e}.")
-    return
-  }
-}
-
-pub fn show_problem(state: App) {
-  problem = state.problem else return
-  message = match problem {
-    // The review saves many at once, so it has to say which.
-    :taken(short) if state.screen is :review(_) =>
-      "Not saved: you already have the short form {short}."
-    :taken(_) => "Not saved: {Refusal.taken.message}."
-    :other(text) => text
-  }
-
-  ui.text(message, style: look.bad)
 }

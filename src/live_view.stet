@@ -3,9 +3,9 @@ import extra/term_ui as ui
 import extra/tui { Frame, Run, Style }
 import ./app { App, Live }
 import ./keyboard
-import ./list_view
 import ./look
 import ./practice { Practice }
+import ./saved_list
 import ./score
 import ./speech
 import ./talk { Talk }
@@ -56,8 +56,8 @@ pub fn show(edit state: App, list_path: Path) {
   if (live.is_paused or live.practice.is_over())
       and ui.is_pressed(:tab, help: "finish and review") {
     had = state.book
-    list_view.reload(edit state, list_path)
-    state.finish_run(had)
+    problem = saved_list.reload(edit state.book, list_path)
+    state.finish_run(had, problem)
   }
 }
 

@@ -1,5 +1,7 @@
 // The styles and wording that the screens share.
+import extra/term_ui as ui
 import extra/tui { Style }
+import ./saved_list { Problem }
 
 pub const strong = Style { bold: true }
 pub const muted = Style { dim: true }
@@ -7,6 +9,10 @@ pub const accent = Style { color: :cyan, bold: true }
 pub const good = Style { color: :green }
 pub const warning = Style { color: :yellow }
 pub const bad = Style { color: :red }
+
+pub fn show_problem(problem: Problem?) {
+  if problem is some(shown) { ui.text(shown.message(), style: bad) }
+}
 
 // Such as 2:05.
 pub fn minutes(time: Duration) -> Text {

@@ -2,9 +2,9 @@
 import extra/term_ui as ui
 import extra/tui { Run, Style }
 import ./app { App, Picking }
-import ./list_view
 import ./look
 import ./progress { Progress }
+import ./saved_list
 import ./talk { Stretch, Talk }
 
 const columns = [
@@ -50,7 +50,8 @@ pub fn show(edit state: App, list_path: Path) {
 }
 
 fn play(edit state: App, played: Stretch, list_path: Path) {
-  list_view.reload(edit state, list_path)
+  // A run shows no problem, and its review reads the file again.
+  _ = saved_list.reload(edit state.book, list_path)
   state.start(played, ui.elapsed())
 }
 

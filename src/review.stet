@@ -4,6 +4,7 @@ import ./misses { Missed }
 import ./practice { Practice }
 import ./proposals
 import ./ranking { Proposal }
+import ./saved_list { Problem }
 import ./savings
 import ./score { Gauges }
 import ./talk { Talk }
@@ -31,6 +32,7 @@ pub type Review {
   pub readonly saved_by_ticked: Int = 0,
   pub selected: Size = 0,
   pub draft: Draft? = none,
+  pub problem: Problem? = none,
   // What the figures are counted for.
   talk: Frozen<Talk>,
   book: Book,
@@ -186,6 +188,11 @@ fn Review.retick(edit self, take choices: List<Choice>) {
   claim @choices == old choices
 
   ticked = ticked_entries(choices)
+
+  // That a short form was taken is news only of the rows that she tried to adopt. A changed row is
+  // ticked, so this covers a change of short form too.
+  if @problem is some(:taken(_)) and ticked != @ticked() { @problem = none }
+
   proof some_have_room(choices, @book)
   grown = @book.plus(ticked)
   @saved_by_ticked = savings.keys_saved(@talk.value, grown) - @saved_already

@@ -6,9 +6,9 @@ import ./app { App }
 import ./book { Refusal }
 import ./drill { Drill }
 import ./list_file
-import ./list_view
 import ./look
 import ./review { Choice, Clash, Draft, Review }
+import ./saved_list
 
 const columns = [
   ui.TableColumn { title: "", width: :fixed(3) },
@@ -23,8 +23,7 @@ pub fn show(edit state: App, list_path: Path) {
   claim never uses files except [adopt_at_enter]
 
   :review(review) = edit state.screen else return
-  was_ticked = review.ticked()
-  if state.problem is none {
+  if review.problem is none {
     ui.panel("How you did", padding: (1, 0), () => results(review, state.talk.chars.size))
   } else {
     // Twelve proposals fill 24 rows, so the border gives its two to the problem.
@@ -65,11 +64,8 @@ pub fn show(edit state: App, list_path: Path) {
 
   if review.draft.take() is some(draft) { review.draft = short_form_dialog(edit review, draft) }
 
-  // A row that's changed is ticked, so this covers a change of short form too.
-  if state.problem is some(:taken(_)) and review.ticked() != was_ticked { state.problem = none }
-
   has_misses = not review.missed.is_empty()
-  list_view.show_problem(state)
+  look.show_problem(review.problem)
   adopt_at_enter(edit state, list_path)
   if has_misses and ui.is_pressed(:char('m'), help: "misses") { state.step_to(:misses(0)) }
   if ui.is_pressed(:char('p'), help: "passages") { state.open_passages() }
@@ -85,12 +81,11 @@ fn adopt_at_enter(edit state: App, list_path: Path) {
 
   claim before Drill.new(drilled, _, _) { list_file.add(entries: drilled) returned _ }
 
-  :review(review) = state.screen else return
+  :review(review) = edit state.screen else return
   ticked = review.ticked()
   if not ticked.is_empty() and ui.is_pressed(:enter, help: "adopt") {
-    if list_view.try_change(edit state, () => list_file.add(list_path, ticked)) {
-      state.start_drill(ticked, ui.elapsed(), are_new: true)
-    }
+    review.problem = saved_list.try_change(edit state.book, () => list_file.add(list_path, ticked))
+    if review.problem is none { state.start_drill(ticked, ui.elapsed(), are_new: true) }
   }
 }
 

@@ -9,6 +9,7 @@ import ./look
 import ./misses_view
 import ./passages_view
 import ./review_view
+import ./saved_list
 import ./score
 import ./speech
 
@@ -67,7 +68,8 @@ fn home(edit state: App, list_path: Path) {
   })
 
   if ui.is_pressed(:enter, help: "start") {
-    list_view.reload(edit state, list_path)
+    // A run shows no problem, and its review reads the file again.
+    _ = saved_list.reload(edit state.book, list_path)
     state.start(state.talk.whole(), ui.elapsed())
   }
 
@@ -75,8 +77,8 @@ fn home(edit state: App, list_path: Path) {
   if ui.is_pressed(:right, help: "faster") { state.speed_up() }
   if ui.is_pressed(:char('p'), help: "passages") { state.open_passages() }
   if ui.is_pressed(:char('a'), help: "abbreviations") {
-    list_view.reload(edit state, list_path)
-    state.screen = :list(app.Browsing {})
+    problem = saved_list.reload(edit state.book, list_path)
+    state.screen = :list(app.Browsing { problem })
   }
 
   if ui.is_pressed(:char('q'), help: "quit") { ui.quit() }
