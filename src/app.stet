@@ -50,7 +50,7 @@ pub fn App.new(title: Str, take talk: Talk, speed: Speed, book: Book) -> App {
 // Her short forms that are also words in this talk, and so will expand when she doesn't want them
 // to.
 pub fn App.clashes(self) -> List<Text> {
-  @book.long_forms.keys().filter(short => not @talk.starts_of(short).is_empty())
+  @book.long_forms.keys().filter(short => @talk.has_spelling(short))
 }
 
 pub fn App.speed_up(edit self) {

@@ -22,7 +22,8 @@ pub type Drill {
   asked_at: Duration,
   pub readonly card_count: Size,
   pub readonly rounds_begun: Size = 0,
-  pub readonly misses: Size = 0,
+  // Her wrong answers and peeks, which the screen calls misses.
+  pub readonly slips: Size = 0,
   pub readonly answer: Editor = Editor.new(),
   pub readonly feedback: Feedback? = none,
 }
@@ -62,10 +63,10 @@ pub fn Drill.press(edit self, key: Keystroke, book: Book, now: Duration) {
   }
 }
 
-// Needing to be shown counts as a miss, and the card starts over.
+// Needing to be shown counts as a slip, and the card starts over.
 pub fn Drill.reveal_answer(edit self) {
   edit card = @round.last() else return
-  if not card.is_revealed { @misses += 1 }
+  if not card.is_revealed { @slips += 1 }
   card.is_revealed = true
   card.recalls = 0
 }

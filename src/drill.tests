@@ -25,13 +25,13 @@ test "a new card is shown once, and then has to be recalled twice" {
   drill.type_keys("CM.", 2s)
   expect drill.progress() == (1, 2) and drill.feedback is some(:right(_, time)) and time == 2s
   drill.type_keys("  cx<m\n")
-  expect drill.card() is none and drill.learned() == 1 and drill.misses == 0
+  expect drill.card() is none and drill.learned() == 1 and drill.slips == 0
 }
 
-test "typing the phrase in full, or another short form, is one miss and starts the card over" {
+test "typing the phrase in full, or another short form, is one slip and starts the card over" {
   var drill = drill_of("cm", false)
   drill.type_keys("cm {each("cell membrane", "bc", "cms")} ")
-  expect drill.misses == 1 and drill.progress() == (0, 2) and drill.card()?.is_revealed == true
+  expect drill.slips == 1 and drill.progress() == (0, 2) and drill.card()?.is_revealed == true
   drill.type_keys("cm cm ")
   expect drill.learned() == 0
 }

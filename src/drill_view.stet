@@ -22,7 +22,7 @@ pub fn show(edit state: App) {
     if cards.card() is some(card) {
       question(card, cards, state.talk.value)
     } else {
-      ui.text("All learned, with {cards.misses.with_noun("miss", "misses")}.", style: look.accent)
+      ui.text("All learned, with {cards.slips.with_noun("miss", "misses")}.", style: look.accent)
       ui.text("Now try the talk again, and use them at speed.")
     }
 

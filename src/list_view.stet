@@ -34,7 +34,7 @@ pub fn show(edit state: App, list_path: Path) {
           0 => ui.label(entry.short, style: look.strong)
           1 => ui.label(entry.long)
           else => {
-            is_clash = not state.talk.starts_of(entry.short).is_empty()
+            is_clash = state.talk.has_spelling(entry.short)
             ui.label(if is_clash { "a word in this talk" } else { "" }, style: look.warning)
           }
         }

@@ -16,7 +16,7 @@ const max_proposals = 12
 data Candidate { subject: Subject, entry: Entry? }
 
 pub fn advise(talk: Talk, book: Book, pace: Pace) -> List<Proposal> {
-  // A short form is new: it isn't hers, a word of the talk, or another proposal's.
+  // A short form is free: it isn't hers, a word of the talk, or another proposal's.
   claim every proposal in result {
     not book.has(proposal.entry.short) and not talk.says(proposal.entry.short)
   }
@@ -47,7 +47,7 @@ pub fn advise(talk: Talk, book: Book, pace: Pace) -> List<Proposal> {
 }
 
 fn choose_rows(take offered: List<Candidate>, talk: Talk, book: Book) -> List<Proposal> {
-  proved require every candidate in offered { is_new(candidate.entry, talk, book) }
+  proved require every candidate in offered { may_be_proposed(candidate.entry, talk, book) }
   claim are_sound(result, talk, book)
   claim every proposal in result { proposal.keys_saved > 0 }
   claim every proposal in result { not shorts.begins_with_digit(proposal.entry.short) }
@@ -55,7 +55,7 @@ fn choose_rows(take offered: List<Candidate>, talk: Talk, book: Book) -> List<Pr
   var candidates = offered, chosen = Ranking.new(talk, book)
   while chosen.rows.size < max_proposals {
     invariant chosen.is_counted_for(talk, book)
-    invariant every candidate in candidates { is_new(candidate.entry, talk, chosen.grown) }
+    invariant every candidate in candidates { may_be_proposed(candidate.entry, talk, chosen.grown) }
     invariant every proposal in chosen.rows { proposal.keys_saved > 0 }
     invariant every proposal in chosen.rows { not shorts.begins_with_digit(proposal.entry.short) }
 
@@ -74,7 +74,8 @@ fn choose_rows(take offered: List<Candidate>, talk: Talk, book: Book) -> List<Pr
   ranking.in_order(chosen.rows, talk, book)
 }
 
-spec fn is_new(entry: Entry?, talk: Talk, book: Book) -> Bool {
+// Its short form isn't hers or a word of the talk, and couldn't be taken for a number.
+spec fn may_be_proposed(entry: Entry?, talk: Talk, book: Book) -> Bool {
   if entry is some(made) {
     not book.has(made.short)
       and not talk.says(made.short)
@@ -84,7 +85,7 @@ spec fn is_new(entry: Entry?, talk: Talk, book: Book) -> Bool {
 
 // The repeated phrases that she doesn't have yet.
 fn candidates_in(talk: Talk, book: Book, pace: Pace) -> List<Candidate> {
-  claim every candidate in result { is_new(candidate.entry, talk, book) }
+  claim every candidate in result { may_be_proposed(candidate.entry, talk, book) }
 
   known = Set.of(book.entries().map(entry => words.fold(entry.long.char_list())))
   var candidates = List<Candidate>()

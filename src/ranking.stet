@@ -29,13 +29,14 @@ pub spec fn adds_up(rows: [Proposal], talk: Talk, book: Book) -> Bool {
 }
 
 // No short form is a word of the talk, hers, or another row's.
-pub spec fn are_new(rows: [Proposal], talk: Talk, book: Book) -> Bool {
+pub spec fn have_free_shorts(rows: [Proposal], talk: Talk, book: Book) -> Bool {
   (every row in rows { not talk.says(row.entry.short) }) and book.has_room_for(entries_of(rows))
 }
 
 // What holds of the rows, whether their short forms were proposed or she chose them.
 pub spec fn are_sound(rows: [Proposal], talk: Talk, book: Book) -> Bool {
-  are_new(rows, talk, book) and every count in 0..=rows.size { adds_up(rows[..count], talk, book) }
+  have_free_shorts(rows, talk, book)
+    and every count in 0..=rows.size { adds_up(rows[..count], talk, book) }
 }
 
 // The rows that have been counted so far. `grown` is her list as it would be with all of them, and
@@ -117,7 +118,7 @@ fn displaced(span: Span, uses: [Use]) -> Int {
 
 // Counts these rows and puts them in order again, and keeps every one of them.
 pub fn reranked(rows: [Proposal], talk: Talk, book: Book) -> List<Proposal> {
-  proved require are_new(rows, talk, book)
+  proved require have_free_shorts(rows, talk, book)
   claim are_sound(result, talk, book)
   claim is_permutation(entries_of(result), entries_of(rows))
 
@@ -125,7 +126,7 @@ pub fn reranked(rows: [Proposal], talk: Talk, book: Book) -> List<Proposal> {
   while waiting.find_max_by(row => row.promise(ranked.plan.uses)) is some(index) {
     invariant ranked.is_counted_for(talk, book)
     invariant is_permutation(entries_of(ranked.rows) + entries_of(waiting), entries_of(rows))
-    invariant are_new(waiting, talk, ranked.grown)
+    invariant have_free_shorts(waiting, talk, ranked.grown)
 
     best = waiting.remove(index)
     ranked = ranked.plus(best.subject, best.entry, talk, book)

@@ -15,10 +15,10 @@ pub data Choice { proposal: Proposal, is_ticked: Bool = false }
 pub data Draft { short: Text, problem: Text = "" }
 
 // Why a row can't have a short form that's well made, and isn't in her list.
-pub table Clash | message: Str {
-  other_row     | "another row has that short form"
-  in_talk       | "that's a word in this talk"
-  too_long      | "a short form must be shorter than the phrase"
+pub table RowRefusal | message: Str {
+  other_row          | "another row has that short form"
+  in_talk            | "that's a word in this talk"
+  too_long           | "a short form must be shorter than the phrase"
 }
 
 pub type Review {
@@ -54,7 +54,7 @@ spec fn has_row(choices: [Choice], entry: Entry, is_ticked: Bool) -> Bool {
 }
 
 // It isn't hers, a word of the talk, or the short form of any row but the one at `at`.
-spec fn is_free(short: Str, choices: [Choice], at: Int, talk: Talk, book: Book) -> Bool {
+spec fn is_free_for_row(short: Str, choices: [Choice], at: Int, talk: Talk, book: Book) -> Bool {
   not book.has(short)
     and not talk.says(short)
     and every index, choice in choices { index == at or choice.proposal.entry.short != short }
@@ -116,7 +116,7 @@ pub fn Review.change_short(edit self, typed: Str) {
   // It's taken just if it's well made, free, and shorter than the phrase.
   claim succeeds
     == (before[at].proposal.entry.with_short(typed) returns hers
-      and is_free(hers.short, before, at, @talk.value, @book)
+      and is_free_for_row(hers.short, before, at, @talk.value, @book)
       and hers.short.char_count() < before[at].proposal.entry.long.char_count())
 
   // The row that's selected afterward has her short form for the same phrase, and is ticked.
@@ -139,7 +139,7 @@ pub fn Review.change_short(edit self, typed: Str) {
   choices[@selected].proposal.entry = entry
   choices[@selected].is_ticked = true
   @check_short(entry)
-  proof still_new(@choices, choices, @selected, @talk.value, @book)
+  proof still_free(@choices, choices, @selected, @talk.value, @book)
   @retick(reranked(choices, @talk.value, @book))
   @selected =
     @choices.find_where(choice => choice.proposal.entry == entry) else panic("every row is kept")
@@ -147,23 +147,23 @@ pub fn Review.change_short(edit self, typed: Str) {
 
 // Fails unless this can take the selected row's place. Its length is the last reason that's given.
 fn Review.check_short(self, entry: Entry) {
-  spec is_new = is_free(entry.short, @choices, @selected, @talk.value, @book)
-  claim (succeeds or fails Clash.too_long) == is_new
-  claim succeeds == (is_new and entry.short.char_count() < entry.long.char_count())
+  spec is_free = is_free_for_row(entry.short, @choices, @selected, @talk.value, @book)
+  claim (succeeds or fails RowRefusal.too_long) == is_free
+  claim succeeds == (is_free and entry.short.char_count() < entry.long.char_count())
 
   short = entry.short
   if @book.has(short) { fail Refusal.taken }
-  if @talk.has_whole_word(short) { fail Clash.in_talk }
+  if @talk.has_whole_word(short) { fail RowRefusal.in_talk }
   for index, choice in @choices {
-    if index != @selected and choice.proposal.entry.short == short { fail Clash.other_row }
+    if index != @selected and choice.proposal.entry.short == short { fail RowRefusal.other_row }
   }
 
-  if short.char_count() >= entry.long.char_count() { fail Clash.too_long }
+  if short.char_count() >= entry.long.char_count() { fail RowRefusal.too_long }
 }
 
 // Each tick goes with its row.
 fn reranked(choices: [Choice], talk: Talk, book: Book) -> List<Choice> {
-  proved require ranking.are_new(rows_of(choices), talk, book)
+  proved require ranking.have_free_shorts(rows_of(choices), talk, book)
   claim ranking.are_sound(rows_of(result), talk, book) and result.size == choices.size
   claim every choice in choices { has_row(result, choice.proposal.entry, choice.is_ticked) }
 
@@ -211,9 +211,9 @@ proof fn ticked_just_if_listed(choices: [Choice], index: Int, book: Book) {
   claim ticked_in(choices).has(choices[index].proposal.entry) == choices[index].is_ticked
 }
 
-proof fn still_new(before: [Choice], after: [Choice], at: Int, talk: Talk, book: Book) {
+proof fn still_free(before: [Choice], after: [Choice], at: Int, talk: Talk, book: Book) {
   require 0 <= at < before.size == after.size and after == before.with_item_at(at, after[at])
-  require ranking.are_new(rows_of(before), talk, book)
-  require is_free(after[at].proposal.entry.short, before, at, talk, book)
-  claim ranking.are_new(rows_of(after), talk, book)
+  require ranking.have_free_shorts(rows_of(before), talk, book)
+  require is_free_for_row(after[at].proposal.entry.short, before, at, talk, book)
+  claim ranking.have_free_shorts(rows_of(after), talk, book)
 }

@@ -51,8 +51,8 @@ test "a row can't have a short form that's hers, another row's or a word of the 
   before = copy review
   expect review.change_short(each("", " ", "c m", "c-m")) fails Refusal.bad_short
   expect review.change_short("BC") fails Refusal.taken
-  expect review.change_short("Org") fails Clash.other_row
-  expect review.change_short(each("so", "Cell", "well", "xray")) fails Clash.in_talk
+  expect review.change_short("Org") fails RowRefusal.other_row
+  expect review.change_short(each("so", "Cell", "well", "xray")) fails RowRefusal.in_talk
   expect review == before
 }
 
@@ -96,9 +96,9 @@ test "a short form that's too long is refused for any other reason first" {
   before = copy review
   expect review.change_short("an organism") fails Refusal.bad_short
   expect review.change_short("bcbcbcbcbc") fails Refusal.taken
-  expect review.change_short("cellmembrane") fails Clash.other_row
-  expect review.change_short("glycolysis") fails Clash.in_talk
-  expect review.change_short("organisms") fails Clash.too_long
+  expect review.change_short("cellmembrane") fails RowRefusal.other_row
+  expect review.change_short("glycolysis") fails RowRefusal.in_talk
+  expect review.change_short("organisms") fails RowRefusal.too_long
   expect review == before
 }
 
@@ -109,8 +109,8 @@ test "whatever a row overlaps, it takes a new short form just if that has fewer 
 
   // The second is one character, of two bytes, once its accent has joined it.
   letter = each("q", "E\u{301}")
-  expect review.change_short(letter.repeat(size + 1)) fails Clash.too_long
-  expect review.change_short(" {letter.repeat(size)} ") fails Clash.too_long
+  expect review.change_short(letter.repeat(size + 1)) fails RowRefusal.too_long
+  expect review.change_short(" {letter.repeat(size)} ") fails RowRefusal.too_long
   expect review.change_short(" {letter.repeat(size - 1)} ") succeeds
 }
 

@@ -7,7 +7,7 @@ import ./book { Refusal }
 import ./drill { Drill }
 import ./list_file
 import ./look
-import ./review { Choice, Clash, Draft, Review }
+import ./review { Choice, Draft, Review, RowRefusal }
 import ./saved_list
 
 const columns = [
@@ -107,7 +107,7 @@ fn try_change(edit review: Review, edit draft: Draft) -> Bool {
   review.change_short(draft.short) catch e {
     draft.problem = match e {
       Refusal(refusal) => "Not changed: {refusal.message}."
-      Clash(clash) => "Not changed: {clash.message}."
+      RowRefusal(refusal) => "Not changed: {refusal.message}."
     }
 
     return false

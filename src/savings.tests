@@ -97,7 +97,7 @@ test "an accented letter is the same whole or in parts, and small or capital" {
       expect entry.short == Entry.new(whole, "x").short
       expect entry.short == Entry.new(entry.short, "x").short
       expect book_of([(whole, "x")]).expansion(spelling.char_list()) is not none
-      expect talk_of(spelling).has_word(Entry.new(whole, "x").short)
+      expect talk_of(spelling).has_word_or_part(Entry.new(whole, "x").short)
       expect talk.places(entry.long).size == 3
     }
   }

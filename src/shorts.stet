@@ -44,13 +44,13 @@ pub fn invent(phrase: Str, talk: Talk, book: Book) -> Entry? {
 fn usable(short: Str, phrase: Str, talk: Talk, book: Book) -> Entry? {
   entry = Entry.new(short, phrase) catch _ { panic("an idea is made of a phrase's letters") }
   is_worthwhile = entry.short.char_count() + min_keys_saved <= phrase.char_count()
-  if is_worthwhile and is_free(entry.short, talk, book) { entry } else { none }
+  if is_worthwhile and has_no_other_meaning(entry.short, talk, book) { entry } else { none }
 }
 
 // Any talk may have a number, as it may an everyday word.
-fn is_free(short: Str, talk: Talk, book: Book) -> Bool {
+fn has_no_other_meaning(short: Str, talk: Talk, book: Book) -> Bool {
   not book.has(short)
-    and not talk.has_word(short)
+    and not talk.has_word_or_part(short)
     and not everyday_words.has(short)
     and not begins_with_digit(short)
 }
@@ -60,9 +60,8 @@ pub fn begins_with_digit(short: Str) -> Bool {
 }
 
 // How long the phrase's short form is if the first idea for it is free.
-fn usual_size(phrase: [Char]) -> Int {
-  word_count = phrase.count(char => char == ' ') + 1
-  if word_count > 1 { word_count } else if phrase.size <= 5 { 2 } else { 3 }
+fn usual_size(word_count: Int, char_count: Int) -> Int {
+  if word_count > 1 { word_count } else if char_count <= 5 { 2 } else { 3 }
 }
 
 // Returns short forms for a phrase of words, the best first.
@@ -73,7 +72,7 @@ fn ideas(phrase: Str) -> List<Text> {
 
   // Each word but the last gives its initial, and the last gives as many letters as it takes.
   consonants = skeleton(last)
-  fewest = usual_size(phrase.char_list()) - lead.size
+  fewest = usual_size(parts.size, phrase.char_count()) - lead.size
   var endings = List<List<Char>>()
   for size in fewest..fewest + 3 {
     endings.push(consonants.first_items(size))

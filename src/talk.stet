@@ -76,13 +76,16 @@ proof fn same_starts(chars: [Char], spoken: [Word], spelling: Str) {
   if spoken.size > 0 { same_starts(chars, spoken[..spoken.size - 1], spelling) }
 }
 
-// Returns where each word that's spelled this way starts, in order. Unlike `has_word`, it tells
-// "well" from "we'll".
+// Returns where each word that's spelled this way starts, in order.
 pub fn Talk.starts_of(self, spelling: Str) -> [Size] {
   claim result == starts_in(@chars, @words, spelling)
 
   @index.starts_of(spelling)
 }
+
+// A whole word is spelled just this way, capitals aside, so it would expand if this were a short
+// form. Unlike a key, a spelling tells "well" from "we'll".
+pub fn Talk.has_spelling(self, spelling: Str) -> Bool { not @starts_of(spelling).is_empty() }
 
 // Returns each place where the talk has this phrase as whole words.
 pub fn Talk.places(self, phrase: Str) -> List<Span> { @index.places(@chars, phrase) }
@@ -95,18 +98,19 @@ pub spec fn Talk.says(self, key: Str) -> Bool {
   }
 }
 
-pub fn Talk.has_word(self, key: Str) -> Bool {
+// A word has this key, or a part of one does, such as the "ray" of "x-ray".
+pub fn Talk.has_word_or_part(self, key: Str) -> Bool {
   claim if @says(key) { result }
   claim if any word in @words { word.key == key } { result }
 
   @vocabulary.has(key)
 }
 
-// Unlike `has_word`, this leaves out parts of words.
 pub fn Talk.has_whole_word(self, key: Str) -> Bool {
   claim result == @says(key)
 
-  @has_word(key) and words.spans(@chars).any(span => words.key(@chars[span.start..span.end]) == key)
+  @has_word_or_part(key)
+    and words.spans(@chars).any(span => words.key(@chars[span.start..span.end]) == key)
 }
 
 pub fn Talk.whole(self) -> Stretch { Stretch { first: 0, end: @words.size } }

@@ -16,8 +16,8 @@ test "a transcript needs a word" { expect Talk.parse(each("", " \n", "... - ?"))
 
 test "the talk has its words in any case, and their parts" {
   talk = talk_of("We'll X-ray the 'Cat' in the cafe\u{301}.")
-  expect talk.has_word(each("well", "we", "ll", "xray", "ray", "cat", "café"))
-  expect not talk.has_word("ca")
+  expect talk.has_word_or_part(each("well", "we", "ll", "xray", "ray", "cat", "café"))
+  expect not talk.has_word_or_part("ca")
 }
 
 test "any text can be read, and ends in whitespace" (transcript: Text) {
