@@ -42,8 +42,6 @@ fn find(captions: Editor, had: Book, has: Book) -> List<Use> {
 
     if had.long_forms.get(short) != long { continue }
     for span in index.places(captions.chars, long) {
-      invariant every use in possible { is_miss(use, captions, had, has) }
-
       // An accent that she typed apart from its letter doesn't make the phrase longer.
       gain = min(span.end - span.start, long.char_count()) - short.char_count()
       if gain > 0 and is_by_hand(span, captions) {

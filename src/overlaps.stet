@@ -46,6 +46,7 @@ pub fn choose(possible: [Use]) -> List<Use> {
   // `best[i]` is the most that can be gained from `possible[i..]`.
   var best = List.filled(possible.size + 1, 0)
   for i, use in reverse possible {
+    // For the reader: this is what `none_gains_more` needs of the finished table.
     invariant is_table(best, possible, i)
 
     next = possible.partition_point(other => other.start <= use.end)
@@ -64,7 +65,6 @@ pub fn choose(possible: [Use]) -> List<Use> {
   spec var resume_at = 0
   for i, use in possible {
     invariant every taken in chosen { taken.end < free_from and possible.has(taken) }
-    invariant 0 <= resume_at <= possible.size
     invariant every k, other in possible { (k < resume_at) == (other.start < free_from) }
     invariant total_gain(chosen) + best[max(i, resume_at)] == best[0]
 

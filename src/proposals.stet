@@ -40,10 +40,7 @@ pub fn advise(talk: Talk, book: Book, pace: Pace) -> List<Proposal> {
   // above.
   claim every count in 0..=result.size { adds_up(result[..count], talk, book) }
 
-  rows = choose_rows(candidates_in(talk, book, pace), talk, book)
-  prove rows[..rows.size] == rows
-  prove adds_up(rows, talk, book)
-  rows
+  choose_rows(candidates_in(talk, book, pace), talk, book)
 }
 
 fn choose_rows(take offered: List<Candidate>, talk: Talk, book: Book) -> List<Proposal> {
@@ -54,7 +51,6 @@ fn choose_rows(take offered: List<Candidate>, talk: Talk, book: Book) -> List<Pr
 
   var candidates = offered, chosen = Ranking.new(talk, book)
   while chosen.rows.size < max_proposals {
-    invariant chosen.is_counted_for(talk, book)
     invariant every candidate in candidates { may_be_proposed(candidate.entry, talk, chosen.grown) }
     invariant every proposal in chosen.rows { proposal.keys_saved > 0 }
     invariant every proposal in chosen.rows { not shorts.begins_with_digit(proposal.entry.short) }

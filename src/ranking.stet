@@ -124,9 +124,7 @@ pub fn reranked(rows: [Proposal], talk: Talk, book: Book) -> List<Proposal> {
 
   var waiting = copy rows, ranked = Ranking.new(talk, book)
   while waiting.find_max_by(row => row.promise(ranked.plan.uses)) is some(index) {
-    invariant ranked.is_counted_for(talk, book)
     invariant is_permutation(entries_of(ranked.rows) + entries_of(waiting), entries_of(rows))
-    invariant have_free_shorts(waiting, talk, ranked.grown)
 
     best = waiting.remove(index)
     ranked = ranked.plus(best.subject, best.entry, talk, book)
